@@ -1,0 +1,5 @@
+import test_tabs { open_tab }
+
+test "the page has its title" with test_tabs {
+  expect open_tab("/").is_visible("The King Orders Soup")
+}

@@ -1,0 +1,18 @@
+// The evening runs from seven o'clock to midnight in ticks, which take two minutes to play.
+
+pub const tick_length = 100ms
+pub const midnight = 1200
+
+const opening_hour = 7
+const ticks_per_minute = 4
+
+pub type Tick = Int where 0 <= it <= midnight
+
+pub fn time_of_day(tick: Tick) -> Text {
+  minutes = tick / ticks_per_minute
+  "{opening_hour + minutes / 60}:{(minutes % 60).zero_pad(2)}"
+}
+
+expect time_of_day(0) == "7:00"
+expect time_of_day(263) == "8:05"
+expect time_of_day(midnight) == "12:00"

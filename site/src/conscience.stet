@@ -1,0 +1,55 @@
+// What one person has done to the King, and what they have since put right.
+import ./cast { Who }
+import ./clock { Tick }
+import ./slights { Slight }
+
+pub data Misdeed { slight: Slight, at: Tick, amended_at: Tick? = none }
+
+pub fn Misdeed.stands(self) -> Bool { @amended_at is none }
+
+pub type Conscience { pub readonly owner: Who, pub readonly misdeeds: List<Misdeed> }
+  // A slight is only ever on its owner's conscience, and is there just once.
+  claim every misdeed in @misdeeds { misdeed.slight.owner == @owner }
+  claim every later in 0..@misdeeds.size {
+    every earlier in 0..later { @misdeeds[earlier].slight != @misdeeds[later].slight }
+  }
+
+pub fn Conscience.new(owner: Who) -> Conscience { Conscience { owner, misdeeds: [] } }
+
+pub fn Conscience.has(self, slight: Slight) -> Bool {
+  @misdeeds.any(misdeed => misdeed.slight == slight)
+}
+
+pub fn Conscience.can_commit(self, slight: Slight) -> Bool {
+  slight.owner == @owner and not @has(slight)
+}
+
+pub fn Conscience.commit(edit self, slight: Slight, now: Tick) {
+  require @can_commit(slight)
+  claim @owner == old @owner
+  claim @misdeeds == old @misdeeds + [Misdeed { slight, at: now }]
+
+  @misdeeds.push(Misdeed { slight, at: now })
+}
+
+// The worst slight that they haven't made amends for.
+pub fn Conscience.worst(self) -> Slight? {
+  worst = try @misdeeds.filter(misdeed => misdeed.stands()).max_by(misdeed => misdeed.slight.points)
+  worst.slight
+}
+
+pub fn Conscience.amend(edit self, slight: Slight, now: Tick) {
+  claim @owner == old @owner and @misdeeds.size == old @misdeeds.size
+  claim every i, before in old @misdeeds {
+    is_amended = before.slight == slight and before.stands()
+    @misdeeds[i] == if is_amended { Misdeed { ..before, amended_at: now } } else { before }
+  }
+
+  at = @misdeeds.find_where(misdeed => misdeed.slight == slight) else return
+  if @misdeeds[at].stands() { @misdeeds[at].amended_at = now }
+}
+
+// The points for the slights that still stand.
+pub fn Conscience.guilt(self) -> Int {
+  @misdeeds.sum(misdeed => if misdeed.stands() { misdeed.slight.points } else { 0 })
+}
