@@ -25,7 +25,7 @@ pub fn Conscience.can_commit(self, slight: Slight) -> Bool {
 }
 
 pub fn Conscience.commit(edit self, slight: Slight, now: Tick) {
-  require @can_commit(slight)
+  proved require @can_commit(slight)
   claim @owner == old @owner
   claim @misdeeds == old @misdeeds + [Misdeed { slight, at: now }]
 

@@ -31,6 +31,11 @@ pub fn downstairs(along: Along) -> Place { along }
 
 pub fn upstairs(along: Along) -> Place { 2 * floor_length + stair_length - along }
 
+// The place that far along the floor that the room is on.
+pub fn Room.place(self, along: Along) -> Place {
+  if self is :kitchen | :hall | :parlor { downstairs(along) } else { upstairs(along) }
+}
+
 // Where a place is, as seen from the front of the inn.
 pub data Position { along: Int, height: Int }
 

@@ -1,0 +1,76 @@
+// The things that a member of staff can set out to do, where each is done, and for how long.
+import ./cast { Who }
+import ./chores { Chore }
+import ./inn { Along, Place, Room }
+import ./slights { Slight }
+
+pub type Errand =
+  | chore(Chore)
+  | slight(Slight)
+  | stare
+  | realize
+  | fetch_gift
+  | amends(Slight)
+  | grovel
+
+// Only somebody who has guessed does these.
+pub fn Errand.is_contrite(self) -> Bool { self is :realize | :fetch_gift | :amends(_) | :grovel }
+
+// How many ticks an errand takes, once they've got there.
+pub table length_of(errand: Errand) -> u8 {
+  :chore(_)   => 45
+  :slight(_)  => 32
+  :stare      => 30
+  :realize    => 14
+  :fetch_gift => 6
+  :amends(_)  => 28
+  :grovel     => 60
+}
+
+// Returns none for something that's done on the spot.
+pub fn place_of(errand: Errand, who: Who) -> Place? {
+  match errand {
+    :chore(chore) => chore.room.place((chore.along + elbow_room(who)).clamp(0, inn.floor_length))
+    :slight(slight) | :amends(slight) => spot_in(slight.room, who)
+    :stare | :grovel => spot_in(:hall, who)
+    :fetch_gift => spot_in(who.haunt, who)
+    :realize => none
+  }
+}
+
+// Everyone has a spot of their own in each room, so that nobody ever has to wait for anybody else.
+fn spot_in(room: Room, who: Who) -> Place {
+  claim inn.room_at(result) == room
+
+  room.place(match room {
+    :kitchen | :loft => 190 + elbow_room(who)
+    :hall | :gallery => spot_near_king(who)
+    :parlor | :bedchamber => 1035 + elbow_room(who)
+  })
+}
+
+table spot_near_king(who: Who) -> Along {
+  :landlady  => 385
+  :minstrel  => 450
+  :innkeeper => 520
+  :barmaid   => 735
+  :cook      => 805
+  :potboy    => 865
+  :maid      => 575
+}
+
+table elbow_room(who: Who) -> Int {
+  :innkeeper => 12
+  :landlady  => -12
+  :cook      => 0
+  :barmaid   => -28
+  :potboy    => 40
+  :minstrel  => -42
+  :maid      => 26
+}
+
+claim every who: Who {
+  every chore: Chore {
+    place_of(:chore(chore), who) is some(place) and inn.room_at(place) == chore.room
+  }
+}

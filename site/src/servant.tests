@@ -1,0 +1,43 @@
+import ./clues { Clue }
+
+fn after(take servant: Servant, ticks: Tick) -> Servant {
+  for now in 1..=ticks { servant = servant.carried_on(now) }
+  servant
+}
+
+fn with_clues(take servant: Servant, count: Int) -> Servant {
+  for clue in Clue.all[..count] { servant.learn(Lead { clue, source: :noticed, at: 0 }) }
+  servant
+}
+
+test "left alone, everyone piles up slights and nobody is sorry" (seed: u16) {
+  for who in Who.all {
+    servant = after(Servant(who, seed), clock.midnight)
+    expect servant.conscience.misdeeds.size >= 1
+    expect servant.conscience.misdeeds.all(misdeed => misdeed.stands())
+  }
+}
+
+test "one clue brings anybody to insult the King to his face" (who: Who, seed: u16) {
+  var servant = with_clues(Servant(who, seed), 1)
+  for now in 1..=150 {
+    if servant.insult() is none { servant = servant.carried_on(now) }
+  }
+
+  expect servant.insult() is not none and servant.sees_king()
+}
+
+test "whoever guesses breaks off in the middle of an insult" {
+  var servant = with_clues(Servant(:barmaid, 1), 2)
+  while servant.insult() is none { servant = servant.carried_on(1) }
+  servant.learn(Lead { clue: :wave, source: :told(:cook), at: 2 })
+  expect servant.errand == :realize and servant.insult() is none
+  expect servant.conscience.misdeeds.size == 1
+}
+
+test "whoever guesses makes amends for everything, and then grovels" (who: Who, seed: u16) {
+  rude = after(Servant(who, seed), 600)
+  sorry = after(with_clues(rude, who.wits), clock.midnight)
+  expect sorry.conscience.misdeeds.size == rude.conscience.misdeeds.size
+  expect sorry.conscience.guilt() == 0 and sorry.errand == :grovel
+}
