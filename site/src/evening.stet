@@ -1,0 +1,111 @@
+// One evening at the inn, from seven o'clock until the cloak comes off or midnight strikes.
+import random
+import ./cast { Who }
+import ./clock { Tick }
+import ./clues { Clue, Slip }
+import ./gossip
+import ./servant { Servant }
+
+// The same number always gives the same evening, if the King does the same things.
+pub type EveningNumber = Int where 1 <= it <= 9999
+
+// The King needs this many ticks to recover his dignity between ploys.
+pub const ploy_rest = 50
+
+pub type Evening {
+  pub readonly number: EveningNumber,
+  pub readonly now: Tick,
+  pub readonly staff: List<Servant>,
+  // This has the King's ploys so far, and all the evening's accidents, even those still to come.
+  pub readonly slips: List<Slip>,
+  pub readonly is_revealed: Bool,
+}
+  // Everybody is there, and nobody is there twice.
+  claim @staff.size == Who.all.size
+  claim every i, servant in @staff { Int(servant.who) == i }
+
+pub fn Evening.new(number: EveningNumber) -> Evening {
+  claim result.now == 0 and not result.is_revealed
+  claim every servant in result.staff {
+    servant.conscience.misdeeds.is_empty() and servant.suspicion.leads.is_empty()
+  }
+
+  staff = Who.all.map(who => Servant(who, number))
+  Evening { number, now: 0, staff, slips: accidents_of(number), is_revealed: false }
+}
+
+// Each accident happens once, and they're spread through the evening.
+fn accidents_of(number: EveningNumber) -> List<Slip> {
+  var dice = random.stream(number, Who.all.size)
+  var accidents = Clue.all.filter(clue => not clue.is_ploy)
+  dice.shuffle(edit accidents)
+
+  var slips = List<Slip>()
+  for i, clue in accidents {
+    slips.push(Slip { clue, at: 170 + i * 170 + dice.below(90) })
+  }
+
+  slips
+}
+
+pub fn Evening.is_over(self) -> Bool { @is_revealed or @now == clock.midnight }
+
+pub fn Evening.tick(edit self) {
+  // Once it's over, the scene is frozen.
+  claim if old @is_over() { identical(self, old self) } else { @now == old @now + 1 }
+  claim @slips == old @slips and @is_revealed == old @is_revealed
+
+  // Each servant either does just what they'd have done alone in the inn, or learns one new clue
+  // that they really did notice or were told.
+  claim old @is_over()
+    or (every i, before in old @staff {
+      identical(@staff[i], before.carried_on(@now))
+        or (@staff[i].suspicion.leads.last() is some(lead)
+          and @staff[i].suspicion.leads == before.suspicion.leads + [lead]
+          and not before.suspicion.knows(lead.clue)
+          and gossip.is_founded(lead, before, old @staff, @slips, @now))
+    })
+
+  // Only what they begin at this tick goes on their conscience.
+  claim old @is_over()
+    or (every i, before in old @staff { servant.is_true_record(before, @staff[i], @now) })
+
+  if @is_over() { return }
+  now = @now + 1
+  @staff = @staff.map(before => next_state(before, @staff, @slips, now))
+  @now = now
+}
+
+// Taking in a clue uses up the tick, so nobody begins a slight and is stopped in the same instant.
+fn next_state(before: Servant, staff: [Servant], slips: [Slip], now: Tick) -> Servant {
+  lead = gossip.news_for(before, staff, slips, now) else return before.carried_on(now)
+  var next = before
+  next.learn(lead)
+  next
+}
+
+pub fn Evening.has_tried(self, ploy: Clue) -> Bool { @slips.any(slip => slip.clue == ploy) }
+
+pub fn Evening.can_try(self, ploy: Clue) -> Bool {
+  is_resting = @slips.any(slip => slip.clue.is_ploy and @now < slip.at + ploy_rest)
+  ploy.is_ploy and not @is_over() and not @has_tried(ploy) and not is_resting
+}
+
+// A ploy is only a clue. It does nothing to anybody until they notice it.
+pub fn Evening.try_ploy(edit self, ploy: Clue) {
+  claim identical(self, Evening { ..old self, slips: @slips })
+  claim @slips
+    == if old @can_try(ploy) { old @slips + [Slip { clue: ploy, at: @now }] } else { old @slips }
+
+  if @can_try(ploy) { @slips.push(Slip { clue: ploy, at: @now }) }
+}
+
+// After midnight, it's too late.
+pub fn Evening.throw_off_cloak(edit self) {
+  claim identical(self, Evening {
+    ..old self,
+    is_revealed: old @is_revealed or @now < clock.midnight,
+  })
+
+  if not @is_over() { @is_revealed = true }
+}
