@@ -51,5 +51,37 @@ pub fn Conscience.amend(edit self, slight: Slight, now: Tick) {
 
 // The points for the slights that still stand.
 pub fn Conscience.guilt(self) -> Int {
-  @misdeeds.sum(misdeed => if misdeed.stands() { misdeed.slight.points } else { 0 })
+  // Going through all the slights that there are shows that none is counted twice.
+  claim result == Slight.all.sum(slight => owed_for(slight, @misdeeds))
+
+  proof counts_each_once(@misdeeds)
+  @misdeeds.sum(points_of)
+}
+
+fn points_of(misdeed: Misdeed) -> Int {
+  if misdeed.stands() { misdeed.slight.points } else { 0 }
+}
+
+pub spec fn owed_for(slight: Slight, misdeeds: [Misdeed]) -> Int {
+  is_owed = any misdeed in misdeeds { misdeed.slight == slight and misdeed.amended_at is none }
+  if is_owed { slight.points } else { 0 }
+}
+
+proof fn counts_each_once(misdeeds: [Misdeed]) {
+  require every later in 0..misdeeds.size {
+    every earlier in 0..later { misdeeds[earlier].slight != misdeeds[later].slight }
+  }
+
+  claim misdeeds.sum(points_of) == Slight.all.sum(slight => owed_for(slight, misdeeds))
+
+  // Adding the last misdeed changes what's owed for its own slight, and for no other.
+  last = misdeeds.last() else return
+  rest = misdeeds[..misdeeds.size - 1]
+  counts_each_once(rest)
+  sum_differs_at(
+    Slight.all,
+    Int(last.slight),
+    slight => owed_for(slight, misdeeds),
+    slight => owed_for(slight, rest),
+  )
 }

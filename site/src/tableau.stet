@@ -1,0 +1,80 @@
+// The reckoning: who saw the crown, what each of them did, and what it scores.
+import ./cast { Who }
+import ./conscience { Misdeed }
+import ./evening { Evening }
+import ./inn { Room }
+import ./servant { Servant }
+import ./slights { Slight }
+
+// This is for each witness who is caught in the middle of an insult.
+pub const mid_insult_bonus = 40
+
+pub data Caption {
+  who: Who,
+  room: Room,
+  saw_crown: Bool,
+  misdeeds: List<Misdeed>,
+  caught_at: Slight?,
+  points: Int,
+}
+
+// What a servant is worth to the King if they see the crown now.
+pub fn worth_of(servant: Servant) -> Int {
+  servant.conscience.guilt() + (if servant.insult() is none { 0 } else { mid_insult_bonus })
+}
+
+// What throwing off the cloak would score now.
+pub fn stakes(evening: Evening) -> Int {
+  evening.staff.sum(servant => if servant.sees_king() { worth_of(servant) } else { 0 })
+}
+
+pub fn captions(evening: Evening) -> List<Caption> {
+  claim result.size == evening.staff.size
+  claim every i, caption in result {
+    servant = evening.staff[i]
+    caption.who == servant.who
+      and caption.room == servant.room()
+      and caption.saw_crown == (evening.is_revealed and servant.sees_king())
+      and caption.misdeeds == servant.conscience.misdeeds
+      and caption.caught_at == (if caption.saw_crown { servant.insult() } else { none })
+  }
+
+  // Nobody is blamed for another's slight, or caught at something that their caption doesn't list.
+  claim every caption in result {
+    (every misdeed in caption.misdeeds { misdeed.slight.owner == caption.who })
+      and (if caption.caught_at is some(slight) {
+        any misdeed in caption.misdeeds { misdeed.slight == slight and misdeed.stands() }
+      })
+  }
+
+  // Nobody pays for a crown that they didn't see.
+  claim every caption in result { caption.saw_crown or caption.points == 0 }
+
+  evening.staff.map(servant => caption_of(servant, evening.is_revealed and servant.sees_king()))
+}
+
+fn caption_of(servant: Servant, saw_crown: Bool) -> Caption {
+  Caption {
+    who: servant.who,
+    room: servant.room(),
+    saw_crown,
+    misdeeds: servant.conscience.misdeeds,
+    caught_at: if saw_crown { servant.insult() } else { none },
+    points: if saw_crown { worth_of(servant) } else { 0 },
+  }
+}
+
+pub fn score(evening: Evening) -> Int {
+  claim result == captions(evening).sum(caption => caption.points)
+  claim result == evening.staff.sum(servant => owed_by(servant, evening))
+
+  if evening.is_revealed { stakes(evening) } else { 0 }
+}
+
+// A witness pays once for each slight of theirs that stands, and once for being caught at one.
+spec fn owed_by(servant: Servant, evening: Evening) -> Int {
+  if not evening.is_revealed or servant.room() is not :hall | :gallery { return 0 }
+  is_mid_insult = servant.errand is :slight(_) and servant.stage is :at_it(_)
+  Slight.all.sum(slight => conscience.owed_for(slight, servant.conscience.misdeeds))
+    + (if is_mid_insult { mid_insult_bonus } else { 0 })
+}
