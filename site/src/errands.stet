@@ -20,7 +20,7 @@ pub fn Errand.is_contrite(self) -> Bool { self is :realize | :fetch_gift | :amen
 pub table length_of(errand: Errand) -> u8 {
   :chore(_)   => 45
   :slight(_)  => 32
-  :stare      => 30
+  :stare      => 45
   :realize    => 14
   :fetch_gift => 6
   :amends(_)  => 28

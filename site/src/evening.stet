@@ -10,7 +10,7 @@ import ./servant { Servant }
 pub type EveningNumber = Int where 1 <= it <= 9999
 
 // The King needs this many ticks to recover his dignity between ploys.
-pub const ploy_rest = 50
+pub const ploy_rest = 30
 
 pub type Evening {
   pub readonly number: EveningNumber,
@@ -42,7 +42,7 @@ fn accidents_of(number: EveningNumber) -> List<Slip> {
 
   var slips = List<Slip>()
   for i, clue in accidents {
-    slips.push(Slip { clue, at: 170 + i * 170 + dice.below(90) })
+    slips.push(Slip { clue, at: 260 + i * 170 + dice.below(110) })
   }
 
   slips

@@ -51,7 +51,7 @@ test "each ploy works once, with a rest in between, and an accident can't be sta
   var evening = Evening(1)
   expect not evening.can_try(:ring)
   evening.try_ploy(:soup)
-  run_to(edit evening, 49)
+  run_to(edit evening, 29)
   expect not evening.can_try(:coin)
   evening.tick()
   expect evening.can_try(:coin) and not evening.can_try(:soup)

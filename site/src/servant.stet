@@ -11,7 +11,7 @@ import ./inn { Place, Room }
 import ./slights { Slight }
 
 // This is the chance of going from a chore to a slight, and not to another chore.
-const spite = 0.6
+const spite = 0.8
 
 pub type Stage = on_the_way | at_it(ticks_left: Int)
 
@@ -22,7 +22,7 @@ pub type Servant {
   pub readonly stage: Stage,
   pub readonly conscience: Conscience,
   pub readonly suspicion: Suspicion,
-  // They've come by a clue, and haven't yet been to look at the stranger.
+  // They've learned of a ploy, and haven't yet had a good look at the stranger.
   is_curious: Bool = false,
   dice: random.Rng,
 }
@@ -125,7 +125,7 @@ fn Servant.move_on(edit self) {
 
   @errand = next
   @stage = :on_the_way
-  @is_curious = false
+  if next == :stare { @is_curious = false }
 }
 
 // They run off for a peace offering before each apology.
@@ -134,8 +134,9 @@ fn Servant.next_penance(self) -> Errand {
   if @errand == :fetch_gift { :amends(worst) } else { :fetch_gift }
 }
 
-// They come for a look at the stranger, and are rude to him if they can think of anything new.
+// They're rude to the stranger if they can think of anything new, and then stay for a good look.
 fn Servant.next_visit(edit self) -> Errand {
+  if @is_off_to_insult_king() { return :stare }
   slight = @pick_slight(must_be_to_his_face: true) else return :stare
   :slight(slight)
 }
@@ -161,7 +162,7 @@ fn Servant.pick_slight(edit self, must_be_to_his_face: Bool) -> Slight? {
   fresh[@dice.below(fresh.size)]
 }
 
-// A clue that isn't enough to guess by makes them drop their work and come to look.
+// Word of a ploy makes them drop their work and come to look, unless it's enough to guess by.
 pub fn Servant.learn(edit self, lead: Lead) {
   proved require not @suspicion.knows(lead.clue)
   claim @suspicion.leads == old @suspicion.leads + [lead]
@@ -173,12 +174,24 @@ pub fn Servant.learn(edit self, lead: Lead) {
   if @suspicion.leads.size >= @who.wits {
     @errand = :realize
     @stage = :at_it(errands.length_of(:realize))
-  } else if not @is_visiting_king() {
-    @is_curious = true
-    if @insult() is none { @move_on() }
+  } else if lead.clue.is_ploy {
+    @come_to_look()
   }
 }
 
-fn Servant.is_visiting_king(self) -> Bool {
-  @errand == :stare or (@errand is :slight(slight) and slight.is_to_his_face())
+fn Servant.come_to_look(edit self) {
+  proved require not @has_guessed() and not @suspicion.leads.is_empty()
+
+  // Somebody who is already staring starts their stare again.
+  if @errand == :stare {
+    @stage = :on_the_way
+    return
+  }
+
+  @is_curious = true
+  if @insult() is none and not @is_off_to_insult_king() { @move_on() }
+}
+
+fn Servant.is_off_to_insult_king(self) -> Bool {
+  @errand is :slight(slight) and slight.is_to_his_face()
 }

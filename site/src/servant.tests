@@ -18,7 +18,7 @@ test "left alone, everyone piles up slights and nobody is sorry" (seed: u16) {
   }
 }
 
-test "one clue brings anybody to insult the King to his face" (who: Who, seed: u16) {
+test "one ploy brings anybody to insult the King to his face" (who: Who, seed: u16) {
   var servant = with_clues(Servant(who, seed), 1)
   for now in 1..=150 {
     if servant.insult() is none { servant = servant.carried_on(now) }
@@ -28,7 +28,7 @@ test "one clue brings anybody to insult the King to his face" (who: Who, seed: u
 }
 
 test "whoever guesses breaks off in the middle of an insult" {
-  var servant = with_clues(Servant(:barmaid, 1), 2)
+  var servant = with_clues(Servant(:barmaid, 1), 3)
   while servant.insult() is none { servant = servant.carried_on(1) }
   servant.learn(Lead { clue: :wave, source: :told(:cook), at: 2 })
   expect servant.errand == :realize and servant.insult() is none
@@ -40,4 +40,13 @@ test "whoever guesses makes amends for everything, and then grovels" (who: Who, 
   sorry = after(with_clues(rude, who.wits), clock.midnight)
   expect sorry.conscience.misdeeds.size == rude.conscience.misdeeds.size
   expect sorry.conscience.guilt() == 0 and sorry.errand == :grovel
+}
+
+test "an accident that isn't enough to guess by leaves the routine as it was" (
+  who: Who,
+  seed: u16,
+) {
+  var servant = Servant(who, seed)
+  servant.learn(Lead { clue: :ring, source: :noticed, at: 0 })
+  expect after(servant, 400).conscience == after(Servant(who, seed), 400).conscience
 }

@@ -7,7 +7,7 @@ import ./servant { Servant }
 import ./slights { Slight }
 
 // This is for each witness who is caught in the middle of an insult.
-pub const mid_insult_bonus = 40
+pub const mid_insult_bonus = 25
 
 pub data Caption {
   who: Who,

@@ -44,7 +44,7 @@ test "the captions and the score agree with an onlooker's notes" (
     expect caption.misdeeds == deeds
     if not 320 < inn.position_of(evening.staff[i].place).along < 960 { continue }
     total += deeds.filter(deed => deed.amended_at is none).sum(deed => deed.slight.points)
-    if evening.staff[i].insult() is not none { total += 40 }
+    if evening.staff[i].insult() is not none { total += 25 }
   }
 
   expect score(evening) == total
