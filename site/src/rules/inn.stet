@@ -1,4 +1,4 @@
-// The plan of the inn. Its six rooms make a ring, with a staircase at each end:
+// The plan of the inn. Its six rooms make a ring, with a ladder at each end:
 //
 //     loft     gallery   bedchamber
 //     kitchen  hall      parlor
@@ -14,14 +14,14 @@ pub table Room | title: Str {
   loft         | "loft"
 }
 
-// A floor runs from one staircase to the other, and has two walls across it.
+// A floor runs from one ladder to the other, and has two walls across it.
 pub const floor_length = 1280
-pub const stair_length = 240
+pub const ladder_length = 240
 pub const west_wall = 320
 pub const east_wall = 960
-pub const ring_length = 2 * (floor_length + stair_length)
+pub const ring_length = 2 * (floor_length + ladder_length)
 
-// A place is a distance round the ring from the foot of the kitchen stairs.
+// A place is a distance round the ring from the foot of the kitchen ladder.
 pub type Place = Int where 0 <= it < ring_length
 
 // This is a distance along a floor from its west end.
@@ -29,7 +29,7 @@ pub type Along = Int where 0 <= it <= floor_length
 
 pub fn downstairs(along: Along) -> Place { along }
 
-pub fn upstairs(along: Along) -> Place { 2 * floor_length + stair_length - along }
+pub fn upstairs(along: Along) -> Place { 2 * floor_length + ladder_length - along }
 
 // The place that far along the floor that the room is on.
 pub fn Room.place(self, along: Along) -> Place {
@@ -45,7 +45,7 @@ pub fn position_of(place: Place) -> Position {
   } else if place < upstairs(floor_length) {
     Position { along: floor_length, height: place - floor_length }
   } else if place <= upstairs(0) {
-    Position { along: upstairs(0) - place, height: stair_length }
+    Position { along: upstairs(0) - place, height: ladder_length }
   } else {
     Position { along: 0, height: ring_length - place }
   }
@@ -53,7 +53,7 @@ pub fn position_of(place: Place) -> Position {
 
 pub fn room_at(place: Place) -> Room {
   Position { along, height } = position_of(place)
-  is_upstairs = height > stair_length / 2
+  is_upstairs = height > ladder_length / 2
   if along <= west_wall {
     if is_upstairs { :loft } else { :kitchen }
   } else if along < east_wall {

@@ -18,6 +18,6 @@ test "neighboring places are next to each other in the picture" (place: Place) {
   expect (here.along - next.along).abs() + (here.height - next.height).abs() == 1
 }
 
-test "the way from the kitchen to the loft is up the kitchen stairs" {
+test "the way from the kitchen to the loft is up the kitchen ladder" {
   expect step_toward(downstairs(4), upstairs(100), 10) == ring_length - 6
 }

@@ -1,0 +1,11 @@
+.flame {
+  animation: flicker 0.5s ease-in-out infinite alternate;
+}
+
+.flame + .flame {
+  animation-duration: 0.37s;
+}
+
+@keyframes flicker {
+  to { transform: scale(0.94, 1.12) skewX(4deg); }
+}

@@ -1,0 +1,25 @@
+// Where the inn's plan falls in the picture.
+import ../rules/inn { Place }
+
+pub const width = 1400
+pub const ground = 520
+pub const upper_floor = ground - inn.ladder_length
+pub const ceiling = 86
+
+const margin = (width - inn.floor_length) / 2
+
+pub const west_wall = margin + inn.west_wall
+pub const east_wall = margin + inn.east_wall
+
+pub data Point { x: Int, y: Int }
+
+pub const king = Point { x: 694, y: ground }
+pub const duke = Point { x: 1160, y: ground }
+pub const duchess = Point { x: 1228, y: ground }
+pub const bishop = Point { x: 1190, y: upper_floor }
+
+// The point under the feet of somebody at this place.
+pub fn point_of(place: Place) -> Point {
+  position = inn.position_of(place)
+  Point { x: margin + position.along, y: ground - position.height }
+}
