@@ -45,3 +45,8 @@ main {
   stroke-linecap: round;
   stroke-linejoin: round;
 }
+
+/* The rules move people a tick at a time, and this smooths the steps. */
+.moving {
+  transition: translate 0.11s linear;
+}

@@ -1,12 +1,23 @@
 // The whole picture, from back to front.
+import ../rules/evening { Evening }
 import ./building { BackWalls, Frame, Sky }
+import ./figure { Figure }
 import ./furniture { Furniture }
+import ./layout
+import ./poses
 
-pub view Scene() {
+pub view Scene(evening: Evening) {
   <g>
     <Sky/>
     <BackWalls/>
     <Furniture/>
+    for servant in evening.staff key servant.who {
+      at = layout.point_of(servant.place)
+
+      <g class="moving servant" id="servant-{servant.who.name}" style.translate="{at.x}px {at.y}px">
+        <Figure who={servant.who} pose={poses.pose_of(servant, evening.is_revealed)}/>
+      </g>
+    }
     <Frame/>
   </g>
 }
