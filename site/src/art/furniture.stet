@@ -75,7 +75,7 @@ view Window(x: Int, y: Int) {
 
 // Nobody has ever looked at it.
 view Portrait() {
-  <g transform="translate(752 346)">
+  <g transform="translate(700 340) scale(0.9)">
     <ellipse rx="29" ry="36" fill="#d9a441"/>
     <ellipse rx="22" ry="29" fill="#3f5a6b"/>
     <g stroke-width="1.2">
@@ -99,7 +99,7 @@ view Parlor() {
     <path d="M1062 338h50v34h-50z" fill="#8fb3c4"/>
     <path d="M1062 372l16-22l12 12l8-8l14 18z" fill="#5d8452"/>
     <path
-      d="M1128 520V420q0-24 30-24t30 24v100zM1200 520V420q0-24 30-24t30 24v100z"
+      d="M1128 520V420q0-24 30-24t30 24v100zM1192 520V420q0-24 30-24t30 24v100z"
       fill="#8e2438"
     />
   </g>

@@ -13,9 +13,9 @@ pub const east_wall = margin + inn.east_wall
 
 pub data Point { x: Int, y: Int }
 
-pub const king = Point { x: 694, y: ground }
-pub const duke = Point { x: 1160, y: ground }
-pub const duchess = Point { x: 1228, y: ground }
+pub const king = Point { x: 700, y: ground }
+pub const duke = Point { x: 1158, y: ground }
+pub const duchess = Point { x: 1222, y: ground }
 pub const bishop = Point { x: 1190, y: upper_floor }
 
 // The point under the feet of somebody at this place.

@@ -3,6 +3,8 @@ import ../rules/evening { Evening }
 import ./building { BackWalls, Frame, Sky }
 import ./figure { Figure }
 import ./furniture { Furniture }
+import ./guests { Guests }
+import ./king { Glory, Majesty, Stranger }
 import ./layout
 import ./poses
 
@@ -11,6 +13,9 @@ pub view Scene(evening: Evening) {
     <Sky/>
     <BackWalls/>
     <Furniture/>
+    if evening.is_revealed { <Glory/> }
+    <Guests/>
+    if not evening.is_revealed { <Stranger evening={evening}/> }
     for servant in evening.staff key servant.who {
       at = layout.point_of(servant.place)
 
@@ -19,5 +24,6 @@ pub view Scene(evening: Evening) {
       </g>
     }
     <Frame/>
+    if evening.is_revealed { <Majesty/> }
   </g>
 }

@@ -8,10 +8,10 @@ pub table Chore | room: Room  | along: Along {
   fetch_dishes  | :kitchen    | 250
   tend_bar      | :hall       | 385
   feed_fire     | :hall       | 900
-  flatter_duke  | :parlor     | 1030
-  serve_duchess | :parlor     | 1225
-  pamper_bishop | :bedchamber | 1060
-  warm_bed      | :bedchamber | 1215
+  flatter_duke  | :parlor     | 1015
+  serve_duchess | :parlor     | 1238
+  pamper_bishop | :bedchamber | 1040
+  warm_bed      | :bedchamber | 1235
   loiter        | :gallery    | 470
   fold_linen    | :loft       | 210
 }

@@ -45,18 +45,18 @@ fn spot_in(room: Room, who: Who) -> Place {
   room.place(match room {
     :kitchen | :loft => 190 + elbow_room(who)
     :hall | :gallery => spot_near_king(who)
-    :parlor | :bedchamber => 1035 + elbow_room(who)
+    :parlor | :bedchamber => 1020 + elbow_room(who)
   })
 }
 
 table spot_near_king(who: Who) -> Along {
-  :landlady  => 385
-  :minstrel  => 450
-  :innkeeper => 520
-  :barmaid   => 735
-  :cook      => 805
-  :potboy    => 865
-  :maid      => 575
+  :landlady  => 380
+  :minstrel  => 440
+  :innkeeper => 500
+  :barmaid   => 738
+  :cook      => 812
+  :potboy    => 880
+  :maid      => 560
 }
 
 table elbow_room(who: Who) -> Int {

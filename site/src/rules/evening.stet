@@ -5,6 +5,7 @@ import ./clock { Tick }
 import ./clues { Clue, Slip }
 import ./gossip
 import ./servant { Servant }
+import ./slights { Slight }
 
 // The same number always gives the same evening, if the King does the same things.
 pub type EveningNumber = Int where 1 <= it <= 9999
@@ -82,6 +83,16 @@ fn next_state(before: Servant, staff: [Servant], slips: [Slip], now: Tick) -> Se
   var next = before
   next.learn(lead)
   next
+}
+
+// The clue that the King is giving at this moment. If there are two, it's the newer.
+pub fn Evening.clue_on_show(self) -> Clue? {
+  slip = try @slips.filter(slip => slip.is_on_show(@now)).max_by(slip => slip.at)
+  slip.clue
+}
+
+pub fn Evening.has_happened(self, slight: Slight) -> Bool {
+  @staff.any(servant => servant.conscience.has(slight))
 }
 
 pub fn Evening.has_tried(self, ploy: Clue) -> Bool { @slips.any(slip => slip.clue == ploy) }
