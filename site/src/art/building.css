@@ -3,8 +3,11 @@
   font-size: 12px;
   font-weight: 700;
   letter-spacing: 0.18em;
-  text-anchor: middle;
   text-transform: uppercase;
+}
+
+.lit {
+  fill: #6b4015;
 }
 
 .inn-sign {

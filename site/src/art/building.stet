@@ -47,6 +47,14 @@ pub view BackWalls() {
     <rect x={west_wall} y="462" width="640" height="58" fill="#b57c43" opacity="0.6"/>
     <Ladder x={60}/>
     <Ladder x={1340}/>
+    <g class="room-names">
+      <text x="96" y="316">"kitchen"</text>
+      <text x="1052" y="316">"parlor"</text>
+      <text x="30" y="110">"loft"</text>
+      <text x="1052" y="110">"bedchamber"</text>
+      <text x="552" y="316" class="lit">"hall"</text>
+      <text x="552" y="110" class="lit">"gallery"</text>
+    </g>
   </g>
 }
 
@@ -76,14 +84,6 @@ pub view Frame() {
     <rect x="-2000" y={ground} width="5400" height="900" fill="#1c1420"/>
     <rect x="0" y={ground} width="1400" height="26" fill={timber}/>
     <Roof/>
-    <g class="room-names">
-      <text x="200" y="538">"kitchen"</text>
-      <text x="700" y="538">"hall"</text>
-      <text x="1200" y="538">"parlor"</text>
-      <text x="200" y="292">"loft"</text>
-      <text x="700" y="292">"gallery"</text>
-      <text x="1200" y="292">"bedchamber"</text>
-    </g>
   </g>
 }
 

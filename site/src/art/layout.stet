@@ -13,6 +13,8 @@ pub const east_wall = margin + inn.east_wall
 
 pub data Point { x: Int, y: Int }
 
+pub fn Point.is_upstairs(self) -> Bool { @y < (ground + upper_floor) / 2 }
+
 pub const king = Point { x: 700, y: ground }
 pub const duke = Point { x: 1158, y: ground }
 pub const duchess = Point { x: 1222, y: ground }

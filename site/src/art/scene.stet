@@ -1,11 +1,13 @@
 // The whole picture, from back to front.
 import ../rules/evening { Evening }
+import ./bubbles { Bubbles }
 import ./building { BackWalls, Frame, Sky }
 import ./figure { Figure }
 import ./furniture { Furniture }
 import ./guests { Guests }
 import ./king { Glory, Majesty, Stranger }
 import ./layout
+import ./plates { Plates }
 import ./poses
 
 pub view Scene(evening: Evening) {
@@ -25,5 +27,7 @@ pub view Scene(evening: Evening) {
     }
     <Frame/>
     if evening.is_revealed { <Majesty/> }
+    <Plates evening={evening}/>
+    <Bubbles evening={evening}/>
   </g>
 }
