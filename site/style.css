@@ -17,25 +17,77 @@
   --ink: #2a1712;
   --crimson: #a8202f;
   --clue: #8fd0f0;
-}
-
-body {
-  background: var(--night);
+  --mended: #9fe0a0;
 }
 
 main {
+  display: flex;
+  flex-direction: column;
+  min-height: 100dvh;
+  background: var(--night);
   color: var(--cream);
 }
 
-.stage {
+.desk {
+  display: grid;
+  grid-template-columns: minmax(0, 1fr);
+  gap: 0.5rem;
+  width: 100%;
+  max-width: 90rem;
+  margin-inline: auto;
+  padding: 0.4rem 1rem 0.75rem;
+}
+
+.help {
+  background: var(--panel);
+  color: var(--cream);
+}
+
+kbd.shortcut, kbd.shortcut kbd {
+  border-color: currentColor;
+  background: none;
+  color: inherit;
+}
+
+/* The inn takes whatever room the rest of the page leaves. */
+.theater {
+  position: relative;
+  flex: 1;
+  min-height: 19rem;
+  max-height: 56vw;
+}
+
+#stage {
+  position: absolute;
+  inset: 0;
   overflow: hidden;
+  outline: none;
   background: linear-gradient(#141634, #33295a);
 }
 
-.stage > svg {
+#stage > svg {
   display: block;
   width: 100%;
+  height: 100%;
   overflow: visible;
+  user-select: none;
+}
+
+.paused {
+  position: absolute;
+  top: 0.75rem;
+  left: 50%;
+  translate: -50%;
+  border: 2px solid var(--gold);
+  background: var(--night);
+  font-size: 1.1rem;
+}
+
+@media (max-width: 640px) {
+  .desk { padding-inline: 0.5rem; }
+  .theater { flex: none; height: 78vw; min-height: 0; max-height: none; }
+  #stage { overflow-x: auto; scrollbar-width: none; }
+  #stage > svg { width: 200vw; max-width: none; }
 }
 
 /* Everything in the picture that has an outline shares this one. */
@@ -49,4 +101,12 @@ main {
 /* The rules move people a tick at a time, and this smooths the steps. */
 .moving {
   transition: translate 0.11s linear;
+}
+
+.still .inked, .still .inked *, .still .smoke {
+  animation-play-state: paused;
+}
+
+@media (prefers-reduced-motion: reduce) {
+  main * { animation: none !important; }
 }

@@ -1,13 +1,93 @@
+// A game in which a disguised king endures an inn's service, and picks his moment to be recognized.
+import widgets/dialog
+import widgets/shortcuts { Command }
 import ./art/scene { Scene }
 import ./game
+import ./ui/controls { Controls, Ploy }
+import ./ui/ledger { Ledger, Ticker }
+import ./ui/top_bar { TopBar }
+import ./ui/welcome { HowToPlay, Welcome }
+
+type Shortcut = unmask | ploy(Ploy) | pause
+
+fn commands() -> List<Command<Shortcut>> {
+  [Command { id: Shortcut.unmask, label: "Throw off the cloak", keys: "space" }]
+    + Ploy.all.map(ploy => Command { id: Shortcut.ploy(ploy), label: ploy.label, keys: ploy.keys })
+    + [Command { id: Shortcut.pause, label: "Pause or resume", keys: "p" }]
+}
 
 view Page() {
-  <main class="dark">
-    <header><h1>"The King Orders Soup"</h1></header>
-    <div class="stage">
-      <svg viewBox="-16 0 1432 550" role="img" aria-label="The inn, cut away to show its six rooms">
+  var keys = shortcuts.Listener()
+  var shows_help = false
+
+  fn press(event: KeyEvent) {
+    if not game.is_under_way { return }
+    shortcut = @keys.press(event, commands()) else return
+    if event.repeat { return }
+    match shortcut {
+      :unmask => game.throw_off_cloak()
+      :ploy(ploy) => game.try_ploy(ploy.clue)
+      :pause => game.toggle_pause()
+    }
+  }
+
+  <main
+    class="dark"
+    class.still={game.is_paused or game.evening.is_over()}
+    on.keydown={press(event)}
+  >
+    <TopBar
+      on.help={
+        game.pause()
+        @shows_help = true
+      }
+    />
+    <Stage/>
+    <div class="desk">
+      if game.has_begun {
+        <Ticker evening={game.evening}/>
+        <Controls/>
+        <Ledger evening={game.evening}/>
+      } else {
+        <Welcome/>
+      }
+    </div>
+    if @shows_help { <Help on.close={@shows_help = false}/> }
+  </main>
+}
+
+view Stage() {
+  // On a phone the inn is twice as wide as the screen, so this scrolls to the King.
+  task center_on_king {
+    loop {
+      await next_draw()
+      (width, _) = Window.size()
+      Window.scroll("stage", width / 2, 0)
+      while Window.size().0 == width { await Window.wait_for(["resize"]) }
+    }
+  }
+
+  <div class="theater">
+    <div id="stage" tabindex="-1" autofocus={game.has_begun}>
+      <svg
+        viewBox="-16 0 1432 550"
+        preserveAspectRatio="xMidYMax"
+        role="img"
+        aria-label="The inn, cut away to show its six rooms"
+      >
         <Scene evening={game.evening}/>
       </svg>
     </div>
-  </main>
+    if game.is_paused {
+      <button class="paused" on.click={game.toggle_pause()}>"Paused. Carry on"</button>
+    }
+  </div>
+}
+
+view Help(on.close) {
+  <dialog.Dialog aria-label="The rules" class="help stack" on.close={on.close()}>
+    <HowToPlay/>
+    <shortcuts.Sheet commands={commands()}/>
+    <button type="button" class="primary" on.click={on.close()}>"Very well"</button>
+  </dialog.Dialog>
 }

@@ -1,4 +1,5 @@
-import test_tabs { css, open_tab, wait }
+import test_tabs { becomes_true, css, open_tab, wait }
+import ./playing { gather_a_crowd, sit_down }
 import ./rules/evening { Evening }
 import ./rules/helpers { run_to }
 import ./rules/inn
@@ -6,7 +7,7 @@ import ./rules/inn
 with test_tabs
 
 test "everyone is drawn where the rules have them" {
-  tab = open_tab("/")
+  tab = sit_down(1)
   wait(20.05s)
   var evening = Evening(1)
   run_to(edit evening, 200)
@@ -15,4 +16,81 @@ test "everyone is drawn where the rules have them" {
     style = tab.attribute(css("#servant-{servant.who.name}"), "style") else ""
     expect style.contains("{at.along + 60}px {520 - at.height}px")
   }
+}
+
+test "the clock waits for the player to sit down" {
+  tab = open_tab("/")
+  wait(10s)
+  tab.press("1")
+  expect tab.texts(css("#time")) == ["7:00"]
+  tab.click("Ask for a table")
+  wait(26.05s)
+  expect tab.texts(css("#time")) == ["8:05"]
+  expect not tab.is_disabled("Order soup")
+}
+
+test "a ploy is spoken aloud, works once, and rests the other two" {
+  tab = sit_down(1)
+  tab.click("Order soup")
+  expect tab.has_text(css("#stage"), "We desire SOUP!")
+  tab.press("3")
+  expect tab.is_disabled("Drop a coin") and tab.is_disabled("Hum the anthem")
+  wait(3.05s)
+  expect tab.texts(css("#forecast-soup")) == ["Used"] and tab.is_disabled("Order soup")
+  expect not tab.is_disabled("Drop a coin")
+  tab.press("2")
+  expect tab.texts(css("#forecast-anthem")) == ["Used"]
+}
+
+test "a pause, the rules and a hidden tab each stop the clock" {
+  tab = sit_down(1)
+  tab.click("Pause")
+  wait(5s)
+  tab.press("p")
+  wait(2.05s)
+  tab.click("How to play")
+  wait(5s)
+  tab.click("Very well")
+  tab.click("Resume")
+  wait(2.05s)
+  tab.hide()
+  wait(5s)
+  tab.show()
+  wait(5s)
+  expect tab.texts(css("#time")) == ["7:10"]
+  tab.click("Paused. Carry on")
+  wait(2.05s)
+  expect tab.texts(css("#time")) == ["7:15"]
+}
+
+test "the cards, the plates and the buttons all show how things stand" {
+  tab = gather_a_crowd()
+  expect tab.texts(css(".ledger .worth")) == ["70", "70", "130", "115", "50", "85", "75"]
+  expect tab.texts(css(".ledger .room"))
+    == ["hall", "kitchen", "kitchen", "hall", "hall", "hall", "gallery"]
+  expect tab.texts(css(".ledger .in-view .name")) == ["Mr. Grubb", "Nell", "Wat", "Orlando", "Dot"]
+  expect tab.count(css("#card-potboy .known")) == 4 and tab.count(css("#card-potboy i")) == 5
+  expect tab.texts(css(".plate.in-view"))
+    == ["Mr. Grubb 70", "Nell 115", "Wat 50", "Orlando 85", "Dot 75"]
+  expect tab.texts(css(".plate.mid-insult")) == ["Nell 115", "Orlando 85", "Dot 75"]
+  expect tab.count(css(".bubble.rude")) == 3
+  expect tab.texts(css("#witnesses")) == ["5 of 7 would see, 3 mid-insult!"]
+  expect tab.texts(css("#stakes")) == ["395"]
+  expect tab.texts(css("#forecast-soup *"))
+    == ["6 would hear, in hall and kitchen", "3 would guess!"]
+  expect tab.texts(css("#forecast-coin *"))
+    == ["4 would hear, in hall and parlor", "2 would guess!"]
+  expect tab.texts(css(".ticker")) == ["Orlando charged the King to stop playing. +10"]
+}
+
+test "one ploy too many, and those who were a clue short guess and make amends" {
+  tab = gather_a_crowd()
+  expect tab.count(css(".guessed")) == 0
+  tab.click("Order soup")
+  wait(100ms)
+  expect tab.texts(css(".guessed .name")) == ["Mrs. Grubb", "Nell", "Wat"]
+  expect tab.texts(css("#card-barmaid .worth")) == ["90"]
+  expect tab.texts(css(".ticker")) == ["Mrs. Grubb noticed the royal “we”. Mrs. Grubb has guessed!"]
+  expect becomes_true(15s, () => tab.has_text(css("#stage"), "A hot towel"))
+  expect tab.texts(css("#card-barmaid .worth")) == ["60"]
 }

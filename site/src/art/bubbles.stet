@@ -11,7 +11,7 @@ const line_height = 18
 data Bubble { key name: Text, tone: Tone, lines: List<Text>, speaker: Point, center: Int }
 
 fn Bubble.new(name: Str, speech: Speech, speaker: Point) -> Bubble {
-  lines = lettering.wrap(speech.text, if speech.text.size > 38 { 24 } else { 21 })
+  lines = lettering.wrap_evenly(speech.text, 24)
   Bubble { name, tone: speech.tone, lines, speaker, center: speaker.x }
 }
 

@@ -51,7 +51,7 @@ pub view BackWalls() {
       <text x="96" y="316">"kitchen"</text>
       <text x="1052" y="316">"parlor"</text>
       <text x="30" y="110">"loft"</text>
-      <text x="1052" y="110">"bedchamber"</text>
+      <text x="1256" y="106">"bedchamber"</text>
       <text x="552" y="316" class="lit">"hall"</text>
       <text x="552" y="110" class="lit">"gallery"</text>
     </g>

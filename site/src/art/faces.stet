@@ -19,7 +19,7 @@ pub view Face(mood: Mood) {
       :smug => <path d="M-7-3h6M8-3h6M-3-2v1M12-2v1M-1 11q7 2 12-2"/>
       :sneering => {
         <path d="M-3-3v2M11-3v2" stroke-width="3.4"/>
-        <path class="talking" d="M-2 9l15-1q-1 9-8 8q-5 0-7-7z" fill="#7a1d24"/>
+        <path d="M-2 9l15-1q-1 9-8 8q-5 0-7-7z" fill="#7a1d24"/>
       }
       :fawning => {
         <circle cx="-9" cy="6" r="4" fill="#ef6f6c" opacity="0.55" stroke="none"/>
@@ -108,4 +108,11 @@ view Hat(who: Who) {
       fill="#fbf7ee"
     />
   }
+}
+
+// A head by itself, for use outside the picture.
+pub view Cameo(who: Who, mood: Mood) {
+  <svg viewBox="-35 -50 68 80" aria-hidden="true">
+    <g class="inked"><Head who={who} mood={mood}/></g>
+  </svg>
 }

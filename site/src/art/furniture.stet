@@ -75,7 +75,7 @@ view Window(x: Int, y: Int) {
 
 // Nobody has ever looked at it.
 view Portrait() {
-  <g transform="translate(700 340) scale(0.9)">
+  <g transform="translate(958 366)">
     <ellipse rx="29" ry="36" fill="#d9a441"/>
     <ellipse rx="22" ry="29" fill="#3f5a6b"/>
     <g stroke-width="1.2">

@@ -84,7 +84,7 @@ view Giveaway(clue: Clue) {
       <circle cx="47" cy="-100" r="6.5" fill={skin}/>
       <Sparkle x={58} y={-112}/>
     }
-    :portrait => <Sparkle x={22} y={-196}/>
+    :portrait => <Sparkle x={278} y={-180}/>
     :soup | :anthem => <ellipse cy="-87" rx="4.5" ry="5.5" fill="#5c1219"/>
   }
 }

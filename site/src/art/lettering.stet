@@ -1,7 +1,7 @@
 // SVG neither wraps text nor keeps labels apart, so that's done here.
 
 // Breaks text between words, into lines of at most `limit` characters where it can.
-pub fn wrap(text: Str, limit: Int) -> List<Text> {
+fn wrap(text: Str, limit: Int) -> List<Text> {
   var lines = List<Text>()
   for word in text.split(' ') {
     if lines.last() is some(line) and line.char_count() + 1 + word.char_count() <= limit {
@@ -12,6 +12,14 @@ pub fn wrap(text: Str, limit: Int) -> List<Text> {
   }
 
   lines
+}
+
+// Wraps text as narrowly as it can without needing another line.
+pub fn wrap_evenly(text: Str, limit: Int) -> List<Text> {
+  line_count = wrap(text, limit).size
+  var width = limit
+  while width > 1 and line_count > 1 and wrap(text, width - 1).size == line_count { width -= 1 }
+  wrap(text, width)
 }
 
 pub data Span { center: Int, width: Int }

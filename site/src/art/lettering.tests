@@ -1,3 +1,5 @@
+expect wrap_evenly("We desire SOUP! Er, I do.", 24) == ["We desire SOUP!", "Er, I do."]
+
 expect wrap("Here's your soup. The thumb is free.", 17)
   == ["Here's your soup.", "The thumb is", "free."]
 

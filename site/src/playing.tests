@@ -1,0 +1,25 @@
+// Helpers for the page tests.
+import test_tabs { BrowserTab, open_tab, wait }
+
+pub fn sit_down(number: Int) -> BrowserTab {
+  tab = open_tab("/?evening={number}")
+  tab.click("Ask for a table")
+  tab
+}
+
+// On evening 3, this hums the anthem at 9:40 and waits until ten o'clock. By then:
+//
+//     Mr. Grubb   hall     30 + 10 + 30
+//     Mrs. Grubb  kitchen  30 + 20 + 20
+//     Big Bertha  kitchen  20 + 30 + 20 + 30 + 30
+//     Nell        hall     10 + 20 + 30 + 20 + 10, mid-insult
+//     Wat         hall     10 + 10 + 10 + 20
+//     Orlando     hall     20 + 30 + 10, mid-insult
+//     Dot         gallery  20 + 20 + 10, mid-insult
+pub fn gather_a_crowd() -> BrowserTab {
+  tab = sit_down(3)
+  wait(64.05s)
+  tab.click("Hum the anthem")
+  wait(8s)
+  tab
+}

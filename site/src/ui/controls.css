@@ -1,0 +1,75 @@
+.controls {
+  display: grid;
+  grid-template-columns: repeat(3, 1fr) 1.75fr;
+  gap: 0.5rem;
+}
+
+button {
+  min-height: 4.6rem;
+  padding: 0.4rem 0.9rem;
+  border-radius: var(--radius);
+  text-align: start;
+  cursor: pointer;
+  touch-action: manipulation;
+}
+
+strong {
+  display: flex;
+  align-items: center;
+  gap: 0.5rem;
+}
+
+small {
+  display: block;
+  font-size: 0.85rem;
+  line-height: 1.25;
+  color: inherit;
+}
+
+.ploy {
+  display: grid;
+  grid-template: auto 2.2rem / 1fr;
+  align-items: start;
+  gap: 0.1rem;
+  border: 1px solid #48708c;
+  background: #1e3042;
+  color: #cfe9f8;
+}
+
+.ploy:hover:enabled { background: #28425a; }
+.ploy:disabled { opacity: 0.45; cursor: default; }
+.ploy b { display: block; color: #ffb3a1; }
+
+.reveal {
+  display: flex;
+  align-items: center;
+  gap: 0.8rem;
+  border: 2px solid #fff0b8;
+  background: linear-gradient(#ffdc73, #e5a92f);
+  box-shadow: 0 0 1.4rem #f3c65244;
+  color: var(--ink);
+}
+
+.reveal:hover { filter: brightness(1.07); }
+.reveal > :global(svg) { flex: none; width: 2.2rem; height: 2.2rem; }
+.reveal strong { font-size: 1.25rem; }
+.reveal small { font-size: 0.95rem; }
+.reveal b { color: #8c1220; }
+
+#stakes {
+  margin-inline-start: auto;
+  font-size: 2.4rem;
+  font-weight: 700;
+  font-variant-numeric: lining-nums tabular-nums;
+}
+
+@media (max-width: 1000px) {
+  .controls { grid-template-columns: repeat(3, 1fr); }
+  .reveal { grid-column: 1 / -1; order: -1; }
+}
+
+@media (max-width: 640px) {
+  .ploy { grid-template-rows: auto 3.1rem; padding: 0.4rem 0.5rem; font-size: 0.88rem; }
+  .ploy small { font-size: 0.78rem; }
+  .ploy :global(svg), strong :global(kbd) { display: none; }
+}

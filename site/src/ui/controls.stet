@@ -1,0 +1,78 @@
+// The King's three ploys, and the button that ends it all.
+import icons { Icon }
+import widgets/shortcuts { KeyCaps }
+import ../game
+import ../rules/clues { Clue }
+import ../rules/evening { Evening }
+import ../rules/tableau
+
+pub table Ploy | clue: Clue | label: Str       | reach: Str | keys: shortcuts.Keys {
+  soup         | :soup      | "Order soup"     | "kitchen"  | "1"
+  anthem       | :anthem    | "Hum the anthem" | "upstairs" | "2"
+  coin         | :coin      | "Drop a coin"    | "parlor"   | "3"
+}
+
+pub view Controls() {
+  <div class="controls">
+    for ploy in Ploy.all { <PloyButton ploy={ploy} evening={game.evening}/> }
+    <RevealButton evening={game.evening}/>
+  </div>
+}
+
+view PloyButton(ploy: Ploy, evening: Evening) {
+  hearers = evening.in_earshot(ploy.clue)
+  guessers = hearers.count(servant => servant.is_one_clue_short())
+
+  <button
+    class="ploy plain"
+    id="ploy-{ploy.name}"
+    aria-label={ploy.label}
+    aria-describedby="forecast-{ploy.name}"
+    disabled={not evening.can_try(ploy.clue)}
+    on.keydown.space={event.stop_propagation()}
+    on.click={
+      game.try_ploy(ploy.clue)
+      Window.focus("stage")
+    }
+  >
+    <strong>
+      match ploy {
+        :soup => <Icon name={icons.soup}/>
+        :anthem => <Icon name={icons.music}/>
+        :coin => <Icon name={icons.coins}/>
+      }
+      {ploy.label}
+      <KeyCaps keys={ploy.keys}/>
+    </strong>
+    <small id="forecast-{ploy.name}">
+      if evening.has_tried(ploy.clue) {
+        "Used"
+      } else {
+        <span>"{hearers.size} would hear, in hall and {ploy.reach}"</span>
+        if guessers > 0 { <b>"{guessers} would guess!"</b> }
+      }
+    </small>
+  </button>
+}
+
+view RevealButton(evening: Evening) {
+  witnesses = evening.staff.filter(servant => servant.sees_king())
+  insulters = witnesses.count(servant => servant.insult() is not none)
+
+  <button
+    class="reveal plain"
+    aria-label="Throw off the cloak"
+    aria-describedby="witnesses stakes"
+    on.click={game.throw_off_cloak()}
+  >
+    <Icon name={icons.crown}/>
+    <span>
+      <strong>"Throw off the cloak" <KeyCaps keys="space"/></strong>
+      <small id="witnesses">
+        "{witnesses.size} of {evening.staff.size} would see"
+        if insulters > 0 { <b>", {insulters} mid-insult!"</b> }
+      </small>
+    </span>
+    <span id="stakes">"{tableau.stakes(evening)}"</span>
+  </button>
+}

@@ -1,0 +1,43 @@
+header {
+  display: grid;
+  grid-template-columns: 1fr minmax(0, 24rem) 1fr;
+  align-items: center;
+  gap: 0 1rem;
+  padding: 0.4rem 1rem;
+}
+
+h1 {
+  margin: 0;
+  color: var(--gold);
+  font-size: 1.5rem;
+  font-style: italic;
+  white-space: nowrap;
+}
+
+.clock {
+  display: flex;
+  align-items: center;
+  gap: 0.6rem;
+}
+
+#time {
+  min-width: 3.1rem;
+  font-size: 1.25rem;
+  font-weight: 700;
+  font-variant-numeric: lining-nums tabular-nums;
+  text-align: end;
+}
+
+progress { flex: 1; min-width: 0; }
+small { color: var(--faded); }
+
+.tools {
+  display: flex;
+  justify-content: end;
+}
+
+@media (max-width: 760px) {
+  header { grid-template-columns: 1fr auto; }
+  h1 { font-size: 1.25rem; }
+  .clock { grid-area: 2 / 1 / 3 / 3; }
+}

@@ -1,0 +1,48 @@
+.welcome {
+  display: grid;
+  grid-template-columns: 1fr 2.6fr;
+  align-items: center;
+  gap: 1rem 2.5rem;
+  padding-block: 0.75rem;
+}
+
+.pitch p {
+  margin: 0 0 0.8rem;
+  font-size: 1.25rem;
+  font-style: italic;
+  line-height: 1.3;
+}
+
+.pitch button {
+  width: 100%;
+  height: 3.2rem;
+  font-size: 1.25rem;
+  font-weight: 700;
+}
+
+.how-to-play {
+  display: grid;
+  grid-template-columns: repeat(auto-fit, minmax(13rem, 1fr));
+  gap: 0.9rem 1.75rem;
+  margin: 0;
+  padding: 0;
+  list-style: none;
+}
+
+h2 {
+  display: flex;
+  align-items: center;
+  gap: 0.5rem;
+  margin: 0 0 0.25rem;
+  color: var(--gold);
+  font-size: 1.15rem;
+}
+
+.how-to-play p {
+  margin: 0;
+  line-height: 1.35;
+}
+
+@media (max-width: 1000px) {
+  .welcome { grid-template-columns: 1fr; }
+}
