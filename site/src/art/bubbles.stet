@@ -3,63 +3,53 @@ import ../rules/evening { Evening }
 import ../words/chatter
 import ../words/speech { Speech, Tone }
 import ./layout { Point }
-import ./lettering { Span }
+import ./lettering
+import ./staging { Item }
 
 const line_height = 18
 
-// `name` is the speaker's, and `center` is where the bubble is after making room for the others.
-data Bubble { key name: Text, tone: Tone, lines: List<Text>, speaker: Point, center: Int }
-
-fn Bubble.new(name: Str, speech: Speech, speaker: Point) -> Bubble {
-  lines = lettering.wrap_evenly(speech.text, 24)
-  Bubble { name, tone: speech.tone, lines, speaker, center: speaker.x }
-}
+data Bubble { name: Text, tone: Tone, lines: List<Text>, speaker: Point }
 
 fn Bubble.width(self) -> Int {
   (@lines.map(line => line.char_count()).max() else 0) * 15 / 2 + 24
 }
 
 fn bubbles_in(evening: Evening) -> List<Bubble> {
-  var bubbles = evening.staff.filter_map(
-    servant => Bubble(
-      servant.who.name,
-      try speech.speech_of(servant, evening),
-      layout.point_of(servant.place),
-    )
-  )
-  if not evening.is_over() and evening.clue_on_show() is some(clue) {
-    bubbles.push(
-      Bubble("king", Speech { tone: :hushed, text: chatter.giveaway(clue) }, layout.king)
-    )
+  line_limit = if evening.is_revealed { 10 } else { 24 }
+  var bubbles = List<Bubble>()
+  for i, speaker in staging.marks(evening) {
+    Speech { tone, text } = speech.speech_of(evening.staff[i], evening) else continue
+    lines = lettering.wrap_evenly(text, line_limit)
+    bubbles.push(Bubble { name: evening.staff[i].who.name, tone, lines, speaker })
   }
 
-  bubbles.sort_by(bubble => bubble.speaker.x)
-  upstairs = bubbles.filter(bubble => bubble.speaker.is_upstairs())
-  downstairs = bubbles.filter(bubble => not bubble.speaker.is_upstairs())
-  spread_out(upstairs) + spread_out(downstairs)
-}
+  if not evening.is_over() and evening.clue_on_show() is some(clue) {
+    lines = lettering.wrap_evenly(chatter.giveaway(clue), line_limit)
+    bubbles.push(Bubble { name: "king", tone: :hushed, lines, speaker: layout.king })
+  }
 
-fn spread_out(take row: List<Bubble>) -> List<Bubble> {
-  spans = row.map(bubble => Span { center: bubble.center, width: bubble.width() })
-  for i, center in lettering.spread(spans, 0, layout.width) { row[i].center = center }
-  row
+  bubbles
 }
 
 pub view Bubbles(evening: Evening) {
+  bubbles = bubbles_in(evening)
+  items = bubbles.map(bubble => Item { at: bubble.speaker, width: bubble.width() })
+  centers = staging.arrange(items, evening.is_revealed)
+
   <g>
-    for bubble in bubbles_in(evening) { <Balloon bubble={bubble}/> }
+    for i, bubble in bubbles key bubble.name { <Balloon bubble={bubble} center={centers[i]}/> }
   </g>
 }
 
-view Balloon(bubble: Bubble) {
+view Balloon(bubble: Bubble, center: Int) {
   width = bubble.width()
   height = bubble.lines.size * line_height + 12
-  tip = bubble.speaker.x - bubble.center
+  tip = bubble.speaker.x - center
   root = tip.clamp(18 - width / 2, width / 2 - 18)
 
   <g
     class="bubble moving {bubble.tone.name}"
-    style.translate="{bubble.center}px {bubble.speaker.y - 150}px"
+    style.translate="{center}px {bubble.speaker.y - 150}px"
   >
     <g class="pop">
       <rect x={-width / 2} y={-height} width={width} height={height} rx="12"/>

@@ -3,42 +3,38 @@
 import ../rules/evening { Evening }
 import ../rules/servant { Servant }
 import ../rules/tableau
-import ./layout
-import ./lettering { Span }
+import ./layout { Point }
+import ./staging { Item }
 
 pub view Plates(evening: Evening) {
+  marks = staging.marks(evening)
+  items = List.filled_by(marks.size, i => Item {
+    at: marks[i],
+    width: width_of(evening.staff[i]),
+    may_pass_king: true,
+  })
+
+  centers = staging.arrange(items, evening.is_revealed)
+
   <g>
-    for (servant, x) in placed(evening) key servant.who { <Plate servant={servant} x={x}/> }
+    for i, servant in evening.staff key servant.who {
+      // Once it's over, only a witness is worth anything.
+      if evening.is_over() and not (evening.is_revealed and servant.sees_king()) { continue }
+      <Plate servant={servant} at={Point { x: centers[i], y: marks[i].y + 2 }}/>
+    }
   </g>
-}
-
-fn placed(evening: Evening) -> List<(Servant, Int)> {
-  staff = evening.staff.sorted_by(servant => layout.point_of(servant.place).x)
-  var plates = List<(Servant, Int)>()
-  for is_upstairs in [true, false] {
-    row = staff.filter(servant => layout.point_of(servant.place).is_upstairs() == is_upstairs)
-    spans = row.map(servant => Span {
-      center: layout.point_of(servant.place).x,
-      width: width_of(servant),
-    })
-
-    for i, x in lettering.spread(spans, 0, layout.width) { plates.push((row[i], x)) }
-  }
-
-  // An element that changed its place in the list would lose its transition.
-  plates.sorted_by(((servant, _)) => Int(servant.who))
 }
 
 fn width_of(servant: Servant) -> Int { servant.who.title.size * 7 + 46 }
 
-view Plate(servant: Servant, x: Int) {
+view Plate(servant: Servant, at: Point) {
   width = width_of(servant)
 
   <g
     class="plate moving"
     class.in-view={servant.sees_king()}
     class.mid-insult={servant.sees_king() and servant.insult() is not none}
-    style.translate="{x}px {layout.point_of(servant.place).y + 2}px"
+    style.translate="{at.x}px {at.y}px"
   >
     <rect x={-width / 2} width={width} height="22" rx="11"/>
     <text y="16">"{servant.who.title} " <tspan>"{tableau.worth_of(servant)}"</tspan></text>

@@ -6,9 +6,9 @@ import ./figure { Figure }
 import ./furniture { Furniture }
 import ./guests { Guests }
 import ./king { Glory, Majesty, Stranger }
-import ./layout
 import ./plates { Plates }
 import ./poses
+import ./staging
 
 pub view Scene(evening: Evening) {
   <g>
@@ -18,8 +18,8 @@ pub view Scene(evening: Evening) {
     if evening.is_revealed { <Glory/> }
     <Guests/>
     if not evening.is_revealed { <Stranger evening={evening}/> }
-    for servant in evening.staff key servant.who {
-      at = layout.point_of(servant.place)
+    for i, at in staging.marks(evening) key i {
+      servant = evening.staff[i]
 
       <g class="moving servant" id="servant-{servant.who.name}" style.translate="{at.x}px {at.y}px">
         <Figure who={servant.who} pose={poses.pose_of(servant, evening.is_revealed)}/>
