@@ -7,6 +7,7 @@
   --font-heading: var(--font-sans);
   --font-size: 16px;
   --radius: 10px;
+  --fidgeting: running;
 
   --night: #1c1420;
   --panel: #2b2030;
@@ -103,8 +104,9 @@ kbd.shortcut, kbd.shortcut kbd {
   transition: translate 0.11s linear;
 }
 
-.still .inked, .still .inked *, .still .smoke {
-  animation-play-state: paused;
+/* A pause or the tableau stops everything that fidgets. */
+.still {
+  --fidgeting: paused;
 }
 
 @media (prefers-reduced-motion: reduce) {

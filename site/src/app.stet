@@ -4,6 +4,7 @@ import widgets/shortcuts { Command }
 import ./art/scene { Scene }
 import ./game
 import ./ui/controls { Controls, Ploy }
+import ./ui/ending { Ending }
 import ./ui/ledger { Ledger, Ticker }
 import ./ui/top_bar { TopBar }
 import ./ui/welcome { HowToPlay, Welcome }
@@ -42,18 +43,22 @@ view Page() {
         @shows_help = true
       }
     />
-    <Stage/>
-    <div class="desk">
-      if game.has_begun {
-        <Ticker evening={game.evening}/>
-        <Controls/>
-        <Ledger evening={game.evening}/>
-      } else {
-        <Welcome/>
-      }
-    </div>
+    if game.evening.is_over() { <Ending evening={game.evening}/> } else { <Inn/> }
     if @shows_help { <Help on.close={@shows_help = false}/> }
   </main>
+}
+
+view Inn() {
+  <Stage/>
+  <div class="desk">
+    if game.has_begun {
+      <Ticker evening={game.evening}/>
+      <Controls/>
+      <Ledger evening={game.evening}/>
+    } else {
+      <Welcome/>
+    }
+  </div>
 }
 
 view Stage() {

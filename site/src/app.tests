@@ -31,6 +31,7 @@ test "the clock waits for the player to sit down" {
 
 test "a ploy is spoken aloud, works once, and rests the other two" {
   tab = sit_down(1)
+  wait(1.05s)
   tab.click("Order soup")
   expect tab.has_text(css("#stage"), "We desire SOUP!")
   tab.press("3")

@@ -4,11 +4,16 @@ import ./rules/clock
 import ./rules/clues { Clue }
 import ./rules/evening { Evening, EveningNumber }
 
+const settling_time = 4
+
 pub var evening = Evening(asked_for() else any_number())
 pub var has_begun = false
 pub var is_paused = false
 
 pub live is_under_way = @has_begun and not @evening.is_over()
+
+// The second half of a double click on the way in mustn't end the evening, or waste a ploy.
+pub live is_seated = @is_under_way and @evening.now >= settling_time
 
 // A link such as ?evening=12 picks the evening.
 fn asked_for() -> EveningNumber? { EveningNumber.of(try (try router.query("evening")).to_int()) }
@@ -21,6 +26,8 @@ pub fn begin(number: EveningNumber) {
   @is_paused = false
 }
 
+pub fn begin_another() { begin(any_number()) }
+
 pub fn pause() {
   if @is_under_way { @is_paused = true }
 }
@@ -31,13 +38,13 @@ pub fn toggle_pause() {
 
 // A ploy takes time to work, so it ends a pause.
 pub fn try_ploy(ploy: Clue) {
-  if not @has_begun or not @evening.can_try(ploy) { return }
+  if not @is_seated or not @evening.can_try(ploy) { return }
   @evening.try_ploy(ploy)
   @is_paused = false
 }
 
 pub fn throw_off_cloak() {
-  if @is_under_way { @evening.throw_off_cloak() }
+  if @is_seated { @evening.throw_off_cloak() }
 }
 
 task keep_time {

@@ -21,7 +21,7 @@
 .smoke {
   fill: #b9b4d0;
   opacity: 0;
-  animation: smoke 4.2s linear infinite;
+  animation: smoke 4.2s linear infinite var(--fidgeting);
 }
 
 @keyframes smoke {

@@ -47,14 +47,17 @@ pub view BackWalls() {
     <rect x={west_wall} y="462" width="640" height="58" fill="#b57c43" opacity="0.6"/>
     <Ladder x={60}/>
     <Ladder x={1340}/>
-    <g class="room-names">
-      <text x="96" y="316">"kitchen"</text>
-      <text x="1052" y="316">"parlor"</text>
-      <text x="30" y="110">"loft"</text>
-      <text x="1256" y="106">"bedchamber"</text>
-      <text x="552" y="316" class="lit">"hall"</text>
-      <text x="552" y="110" class="lit">"gallery"</text>
-    </g>
+  </g>
+}
+
+pub view RoomNames() {
+  <g class="room-names">
+    <text x="96" y="316">"kitchen"</text>
+    <text x="1052" y="316">"parlor"</text>
+    <text x="30" y="110">"loft"</text>
+    <text x="1256" y="106">"bedchamber"</text>
+    <text x="552" y="316" class="lit">"hall"</text>
+    <text x="552" y="110" class="lit">"gallery"</text>
   </g>
 }
 

@@ -7,13 +7,13 @@
   transform-origin: 0 -34px;
 }
 
-.walking .leg { animation: stride 0.22s ease-in-out infinite alternate; }
+.walking .leg { animation: stride 0.22s ease-in-out infinite alternate var(--fidgeting); }
 .walking .leg.other { animation-direction: alternate-reverse; }
-.walking .trunk { animation: bob 0.11s ease-in-out infinite alternate; }
-.jeering .trunk { transform: rotate(7deg); animation: bob 0.16s infinite alternate; }
-.bowing .trunk { transform: rotate(20deg); animation: bow 0.7s ease-in-out infinite alternate; }
+.walking .trunk { animation: bob 0.11s ease-in-out infinite alternate var(--fidgeting); }
+.jeering .trunk { transform: rotate(7deg); animation: bob 0.16s infinite alternate var(--fidgeting); }
+.bowing .trunk { transform: rotate(20deg); animation: bow 0.7s ease-in-out infinite alternate var(--fidgeting); }
 .peering .trunk { transform: rotate(13deg); }
-.kneeling .trunk { transform: translateY(14px) rotate(16deg); animation: bow 0.45s infinite alternate; }
+.kneeling .trunk { transform: translateY(14px) rotate(16deg); animation: bow 0.45s infinite alternate var(--fidgeting); }
 .recoiling .trunk { transform: rotate(-11deg); }
 
 @keyframes stride {

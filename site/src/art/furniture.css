@@ -1,5 +1,5 @@
 .flame {
-  animation: flicker 0.5s ease-in-out infinite alternate;
+  animation: flicker 0.5s ease-in-out infinite alternate var(--fidgeting);
 }
 
 .flame + .flame {

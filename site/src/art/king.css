@@ -1,4 +1,4 @@
-.sparkle { animation: twinkle 0.35s ease-in-out infinite alternate; }
+.sparkle { animation: twinkle 0.35s ease-in-out infinite alternate var(--fidgeting); }
 .rising { animation: rise 0.45s cubic-bezier(0.2, 1.6, 0.5, 1); }
 .flung { animation: fling 0.7s ease-out; }
 .rays { animation: burst 0.9s ease-out; }

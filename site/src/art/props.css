@@ -1,5 +1,5 @@
 .pouring {
-  animation: pour 0.25s linear infinite;
+  animation: pour 0.25s linear infinite var(--fidgeting);
 }
 
 @keyframes pour {

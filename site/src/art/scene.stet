@@ -1,7 +1,7 @@
 // The whole picture, from back to front.
 import ../rules/evening { Evening }
 import ./bubbles { Bubbles }
-import ./building { BackWalls, Frame, Sky }
+import ./building { BackWalls, Frame, RoomNames, Sky }
 import ./figure { Figure }
 import ./furniture { Furniture }
 import ./guests { Guests }
@@ -14,8 +14,8 @@ pub view Scene(evening: Evening) {
   <g>
     <Sky/>
     <BackWalls/>
+    if evening.is_revealed { <Glory/> } else { <RoomNames/> }
     <Furniture/>
-    if evening.is_revealed { <Glory/> }
     <Guests/>
     if not evening.is_revealed { <Stranger evening={evening}/> }
     for i, at in staging.marks(evening) key i {

@@ -1,5 +1,6 @@
 // The reckoning: who saw the crown, what each of them did, and what it scores.
 import ./cast { Who }
+import ./clues { Lead }
 import ./conscience { Misdeed }
 import ./evening { Evening }
 import ./inn { Room }
@@ -16,6 +17,8 @@ pub data Caption {
   misdeeds: List<Misdeed>,
   caught_at: Slight?,
   points: Int,
+  // These are the clues that they guessed from. It's empty if they never did.
+  guessed_from: List<Lead>,
 }
 
 // What a servant is worth to the King if they see the crown now.
@@ -47,6 +50,13 @@ pub fn captions(evening: Evening) -> List<Caption> {
       })
   }
 
+  // A guess is put down to the first clues that they learned, and only if they did guess.
+  claim every i, caption in result {
+    leads = evening.staff[i].suspicion.leads
+    caption.guessed_from.size == (if leads.size >= caption.who.wits { caption.who.wits } else { 0 })
+      and caption.guessed_from == leads[..caption.guessed_from.size]
+  }
+
   // Nobody pays for a crown that they didn't see.
   claim every caption in result { caption.saw_crown or caption.points == 0 }
 
@@ -61,6 +71,11 @@ fn caption_of(servant: Servant, saw_crown: Bool) -> Caption {
     misdeeds: servant.conscience.misdeeds,
     caught_at: if saw_crown { servant.insult() } else { none },
     points: if saw_crown { worth_of(servant) } else { 0 },
+    guessed_from: if servant.has_guessed() {
+      servant.suspicion.leads[..servant.who.wits]
+    } else {
+      []
+    },
   }
 }
 

@@ -28,7 +28,7 @@ view PloyButton(ploy: Ploy, evening: Evening) {
     id="ploy-{ploy.name}"
     aria-label={ploy.label}
     aria-describedby="forecast-{ploy.name}"
-    disabled={not evening.can_try(ploy.clue)}
+    disabled={not game.is_seated or not evening.can_try(ploy.clue)}
     on.keydown.space={event.stop_propagation()}
     on.click={
       game.try_ploy(ploy.clue)
@@ -63,6 +63,7 @@ view RevealButton(evening: Evening) {
     class="reveal plain"
     aria-label="Throw off the cloak"
     aria-describedby="witnesses stakes"
+    disabled={not game.is_seated}
     on.click={game.throw_off_cloak()}
   >
     <Icon name={icons.crown}/>

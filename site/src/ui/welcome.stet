@@ -6,7 +6,7 @@ import ../rules/tableau { mid_insult_bonus }
 pub view Welcome() {
   <div class="welcome">
     <div class="pitch">
-      <p>"You are the King, in a shabby cloak. The service is about to be dreadful."</p>
+      <p>"You are King Osric, in a shabby cloak. The service is about to be dreadful."</p>
       <button class="primary" autofocus on.click={game.begin(game.evening.number)}>
         "Ask for a table"
       </button>

@@ -1,0 +1,77 @@
+.ending {
+  display: grid;
+  grid-template-columns: minmax(16rem, 1fr) minmax(0, min(52rem, 88dvh)) minmax(16rem, 1fr);
+  align-items: start;
+  gap: 0.7rem 1.25rem;
+  width: 100%;
+  max-width: 100rem;
+  margin-inline: auto;
+  padding: 0.25rem 1rem 1.5rem;
+}
+
+.middle, .column {
+  display: grid;
+  grid-template-columns: minmax(0, 1fr);
+  gap: 0.7rem;
+}
+
+.middle { grid-area: 1 / 2; }
+.column { grid-row: 1; }
+
+.frame {
+  padding: 12px;
+  border: 2px solid #5e3d0c;
+  border-radius: 4px;
+  background:
+    repeating-linear-gradient(45deg, #0000 0 7px, #5e3d0c55 7px 10px),
+    linear-gradient(135deg, #ffe596, #c08a24 35%, #ffdf80 60%, #a8741a);
+  box-shadow: 0 6px 30px #000a;
+}
+
+svg {
+  display: block;
+  width: 100%;
+  outline: 3px solid #5e3d0c;
+}
+
+.plaque {
+  display: flex;
+  align-items: center;
+  justify-content: space-between;
+  gap: 1rem;
+  padding: 0.5rem 1rem;
+  border-radius: 6px;
+  outline: none;
+  background: linear-gradient(#f7d877, #d9a441);
+  color: var(--ink);
+}
+
+h2 { margin: 0; font-size: 1.6rem; font-style: italic; line-height: 1.15; }
+.plaque p { margin: 0; line-height: 1.25; }
+.total { text-align: center; }
+#score { display: block; font-size: 2.8rem; font-variant-numeric: lining-nums; line-height: 0.95; }
+
+.again { display: flex; flex-wrap: wrap; gap: 0.5rem; }
+.again button { flex: 1 1 auto; height: 2.6rem; font-size: 1.05rem; }
+
+/* The picture has a moment to itself before the words arrive. */
+.revealed svg { animation: flash 0.8s ease-out; }
+.plaque { animation: arrive 0.4s 0.5s backwards; }
+.column { animation: arrive 0.5s 0.8s backwards; }
+.again { animation: arrive 0.3s 1s backwards; }
+.ending:not(.revealed) svg { filter: brightness(0.6) saturate(0.5); }
+
+@keyframes flash {
+  from { filter: brightness(2.6); }
+}
+
+@keyframes arrive {
+  from { opacity: 0; translate: 0 0.75rem; }
+}
+
+@media (max-width: 1000px) {
+  .ending { grid-template-columns: repeat(auto-fit, minmax(17rem, 1fr)); padding-inline: 0.5rem; }
+  .middle { grid-area: auto / 1 / auto / -1; }
+  .column { display: contents; }
+  h2 { font-size: 1.3rem; }
+}

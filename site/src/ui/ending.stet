@@ -1,0 +1,72 @@
+// The frozen tableau in its frame, with a caption for everyone.
+import ../art/layout
+import ../art/scene { Scene }
+import ../game
+import ../rules/evening { Evening, EveningNumber }
+import ../rules/tableau { Caption }
+import ../words/verdict
+import ./caption { CaptionCard }
+
+pub view Ending(evening: Evening) {
+  (left, right) = in_two_columns(evening)
+
+  <div class="ending" class.revealed={evening.is_revealed}>
+    <div class="middle">
+      <div class="frame">
+        <svg viewBox="356 76 688 474" role="img" aria-label="The hall and the gallery, frozen">
+          <Scene evening={evening}/>
+        </svg>
+      </div>
+      <Plaque evening={evening}/>
+      <Again number={evening.number}/>
+    </div>
+    <Column captions={left} is_revealed={evening.is_revealed}/>
+    <Column captions={right} is_revealed={evening.is_revealed}/>
+  </div>
+}
+
+// The focus comes here and not to a button, so a second press of Space can't dismiss the tableau.
+view Plaque(evening: Evening) {
+  <div class="plaque" tabindex="-1" autofocus on.keydown.space.prevent={}>
+    <div>
+      <h2>{verdict.headline(evening)}</h2>
+      <p id="summary">{verdict.summary(evening)}</p>
+    </div>
+    <p class="total"><strong id="score">"{tableau.score(evening)}"</strong> " points"</p>
+  </div>
+}
+
+view Again(number: EveningNumber) {
+  // These may appear under a finger that's still tapping the button that threw off the cloak.
+  var is_ready = false
+
+  task get_ready {
+    await sleep(1s)
+    @is_ready = true
+  }
+
+  <div class="again">
+    <button class="primary" disabled={not @is_ready} on.click={game.begin_another()}>
+      "Another evening"
+    </button>
+    <button disabled={not @is_ready} on.click={game.begin(number)}>"Replay this one"</button>
+  </div>
+}
+
+view Column(captions: List<Caption>, is_revealed: Bool) {
+  <div class="column">
+    for caption in captions key caption.who {
+      <CaptionCard caption={caption} is_revealed={is_revealed}/>
+    }
+  </div>
+}
+
+// Witnesses come first, in the order that they stand in, and the rest even up the columns.
+fn in_two_columns(evening: Evening) -> (List<Caption>, List<Caption>) {
+  captions = tableau.captions(evening)
+    .sorted_by(caption => layout.point_of(evening.staff[Int(caption.who)].place).x)
+  witnesses = captions.filter(caption => caption.saw_crown)
+  absent = captions.filter(caption => not caption.saw_crown)
+  (half, rest) = (witnesses.size.ceil_div(2), absent.size / 2)
+  (witnesses[..half] + absent[..rest], witnesses[half..] + absent[rest..])
+}

@@ -1,0 +1,98 @@
+import test_tabs { css, wait }
+import ../playing { gather_a_crowd, sit_down }
+
+with test_tabs
+
+test "the tableau captions each person, and only witnesses score" {
+  tab = gather_a_crowd()
+  tab.click("Throw off the cloak")
+  expect tab.texts(css("#score")) == ["395"]
+  expect tab.is_visible("Osric the Not Amused")
+  expect tab.texts(css("#summary"))
+    == ["At 10:00 the cloak came off before 5 of the 7 staff, 3 of them mid-insult."]
+  expect tab.texts(css(".witness h3")) == ["Mr. Grubb", "Orlando", "Dot", "Nell", "Wat"]
+  expect tab.texts(css(".witness .points")) == ["70", "85", "75", "115", "50"]
+  expect tab.texts(css("#caption-minstrel li")) == [
+    "7:23 Did an impression of the King 20",
+    "8:12 Sang that the King is a pudding in a hat 30",
+    "9:58 Charged the King to stop playing 10",
+    "Caught mid-insult! 25",
+  ]
+
+  expect tab.texts(css(".absent small"))
+    == ["the landlady, safe in the kitchen", "the cook, safe in the kitchen"]
+  expect tab.texts(css(".absent .points")) == ["0", "0"]
+  expect tab.count(css(".absent li")) == 8 and tab.count(css(".absent b")) == 0
+  expect tab.count(css("#majesty")) == 1 and tab.count(css("#stranger")) == 0
+  expect tab.count(css(".frame .recoiling")) == 5 and tab.count(css(".plate")) == 5
+}
+
+test "amends are struck out and score nothing, and a guess shows its evidence" {
+  tab = sit_down(3)
+  wait(64.05s)
+  tab.press("2")
+  wait(4s)
+  tab.press("1")
+  wait(7s)
+  tab.press("space")
+  expect tab.texts(css("#caption-barmaid li")) == [
+    "7:09 Declared the King not her table 10",
+    "8:07 Served the King a thumb in his soup 20",
+    "8:41 Poured soup into the royal lap made amends at 10:07",
+    "9:27 Filled the King's mug with dregs 20",
+  ]
+
+  expect tab.texts(css("#caption-barmaid .points")) == ["50"]
+  expect tab.texts(css("#caption-barmaid .guess"))
+    == ["Guessed at 9:50, from the portrait, the gold in the hood, the royal “we”, the wave."]
+}
+
+test "the tableau stays frozen, whatever is pressed" {
+  tab = gather_a_crowd()
+  tab.press("space")
+  expect tab.is_disabled("Another evening")
+  wait(2s)
+  frozen = tab.screen()
+  for key in ["space", "enter", "1", "p"] { tab.press(key) }
+  wait(200s)
+  expect tab.screen() == frozen and tab.texts(css("#score")) == ["395"]
+}
+
+test "at midnight the King is thrown out, and the rumors are still credited" {
+  set_time_limit(120s)
+  tab = sit_down(3)
+  wait(64.05s)
+  tab.press("2")
+  wait(4s)
+  tab.press("1")
+  wait(53s)
+  tab.press("space")
+  expect tab.is_visible("Osric the Thrown Out") and tab.texts(css("#score")) == ["0"]
+  expect tab.count(css(".witness")) == 0 and tab.count(css(".absent")) == 7
+  expect tab.count(css("#majesty")) == 0
+  expect tab.texts(css("#caption-landlady .guess"))
+    == ["Guessed at 10:12, from the portrait, the anthem, the royal “we” (told by Orlando)."]
+}
+
+test "a replay starts the same evening afresh" {
+  tab = gather_a_crowd()
+  tab.press("space")
+  wait(1s)
+  tab.click("Replay this one")
+  expect tab.texts(css(".ledger .worth")) == ["0", "0", "0", "0", "0", "0", "0"]
+  wait(64.05s)
+  tab.press("2")
+  wait(8s)
+  tab.press("space")
+  expect tab.texts(css("#score")) == ["395"]
+}
+
+test "a stray press on the way in doesn't end the evening, but one while paused does" {
+  tab = sit_down(3)
+  tab.press("space")
+  wait(1s)
+  tab.click("Pause")
+  expect tab.count(css("#score")) == 0
+  tab.press("space")
+  expect tab.count(css("#score")) == 1
+}
