@@ -6,6 +6,7 @@ import ../rules/evening { Evening, EveningNumber }
 import ../rules/tableau { Caption }
 import ../words/verdict
 import ./caption { CaptionCard }
+import ./chart { Hindsight }
 
 pub view Ending(evening: Evening) {
   (left, right) = in_two_columns(evening)
@@ -19,6 +20,7 @@ pub view Ending(evening: Evening) {
       </div>
       <Plaque evening={evening}/>
       <Again number={evening.number}/>
+      <Hindsight evening={evening}/>
     </div>
     <Column captions={left} is_revealed={evening.is_revealed}/>
     <Column captions={right} is_revealed={evening.is_revealed}/>

@@ -1,0 +1,42 @@
+figure {
+  margin: 0;
+  padding: 0.5rem 0.8rem;
+  border-radius: 6px;
+  background: var(--panel);
+}
+
+figcaption { margin: 0; color: var(--cream); font-size: 1rem; text-align: center; }
+svg { display: block; width: 100%; }
+text { fill: var(--faded); font-size: 24px; text-anchor: middle; }
+
+polygon.past { fill: #d9a441; }
+polygon.future { fill: #6c5c74; }
+circle.best { fill: none; stroke: var(--cream); stroke-width: 4; }
+circle.chosen { fill: #ff5a5f; stroke: var(--night); stroke-width: 2; }
+
+.key {
+  display: flex;
+  flex-wrap: wrap;
+  justify-content: center;
+  gap: 0 1rem;
+  margin: 0;
+  padding: 0;
+  color: var(--faded);
+  font-size: 0.85rem;
+  list-style: none;
+}
+
+li { margin: 0; }
+
+li::before {
+  content: "";
+  display: inline-block;
+  width: 0.7rem;
+  height: 0.7rem;
+  margin-inline-end: 0.3rem;
+}
+
+li.past::before { background: #d9a441; }
+li.future::before { background: #6c5c74; }
+li.chosen::before { border-radius: 50%; background: #ff5a5f; }
+li.best::before { border: 2px solid var(--cream); border-radius: 50%; }
