@@ -95,3 +95,10 @@ test "one ploy too many, and those who were a clue short guess and make amends" 
   expect becomes_true(15s, () => tab.has_text(css("#stage"), "A hot towel"))
   expect tab.texts(css("#card-barmaid .worth")) == ["60"]
 }
+
+test "a link to an evening that doesn't exist opens some other" {
+  tab = open_tab("/?evening={each("0", "10000", "-3", "soup", "")}")
+  tab.click("Ask for a table")
+  wait(2.05s)
+  expect tab.texts(css("#time")) == ["7:05"]
+}

@@ -3,12 +3,15 @@ import router
 import ./rules/clock
 import ./rules/clues { Clue }
 import ./rules/evening { Evening, EveningNumber }
+import ./rules/tableau
+import ./saved
 
 const settling_time = 4
 
 pub var evening = Evening(asked_for() else any_number())
 pub var has_begun = false
 pub var is_paused = false
+pub var is_new_best = false
 
 pub live is_under_way = @has_begun and not @evening.is_over()
 
@@ -23,6 +26,7 @@ fn any_number() -> EveningNumber { 1 + Random.below(9999) }
 pub fn begin(number: EveningNumber) {
   @evening = Evening(number)
   @has_begun = true
+  @is_new_best = false
   @is_paused = false
 }
 
@@ -44,7 +48,11 @@ pub fn try_ploy(ploy: Clue) {
 }
 
 pub fn throw_off_cloak() {
-  if @is_seated { @evening.throw_off_cloak() }
+  if not @is_seated { return }
+  @evening.throw_off_cloak()
+  score = tableau.score(@evening)
+  @is_new_best = score > saved.best_score
+  saved.record_score(score)
 }
 
 task keep_time {

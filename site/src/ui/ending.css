@@ -48,11 +48,13 @@ svg {
 
 h2 { margin: 0; font-size: 1.6rem; font-style: italic; line-height: 1.15; }
 .plaque p { margin: 0; line-height: 1.25; }
-.total { text-align: center; }
+.total { text-align: center; white-space: nowrap; }
 #score { display: block; font-size: 2.8rem; font-variant-numeric: lining-nums; line-height: 0.95; }
 
 .again { display: flex; flex-wrap: wrap; gap: 0.5rem; }
 .again button { flex: 1 1 auto; height: 2.6rem; font-size: 1.05rem; }
+#copied { width: 100%; margin: 0; color: var(--faded); text-align: center; }
+#copied:empty { position: absolute; width: 0; }
 
 /* The picture has a moment to itself before the words arrive. */
 .revealed svg { animation: flash 0.8s ease-out; }

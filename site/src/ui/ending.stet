@@ -1,4 +1,5 @@
 // The frozen tableau in its frame, with a caption for everyone.
+import browser
 import ../art/layout
 import ../art/scene { Scene }
 import ../game
@@ -34,7 +35,11 @@ view Plaque(evening: Evening) {
       <h2>{verdict.headline(evening)}</h2>
       <p id="summary">{verdict.summary(evening)}</p>
     </div>
-    <p class="total"><strong id="score">"{tableau.score(evening)}"</strong> " points"</p>
+    <p class="total">
+      <strong id="score">"{tableau.score(evening)}"</strong> <span id="standing">
+        if game.is_new_best { "your best yet!" } else { "points" }
+      </span>
+    </p>
   </div>
 }
 
@@ -47,12 +52,31 @@ view Again(number: EveningNumber) {
     @is_ready = true
   }
 
+  var was_copied: Bool? = none
+
   <div class="again">
     <button class="primary" disabled={not @is_ready} on.click={game.begin_another()}>
       "Another evening"
     </button>
     <button disabled={not @is_ready} on.click={game.begin(number)}>"Replay this one"</button>
+    <button
+      disabled={not @is_ready}
+      on.click={@was_copied = await Clipboard.write(link_to(number))}
+    >
+      "Copy a link to it"
+    </button>
+    <p id="copied" role="status">
+      match @was_copied {
+        some(true) => "Copied. Whoever opens it gets this same evening."
+        some(false) => "This browser wouldn't copy it. Add ?evening={number} to the page's address."
+        none => {}
+      }
+    </p>
   </div>
+}
+
+fn link_to(number: EveningNumber) -> Text {
+  "{window.location.origin}{window.location.pathname}?evening={number}"
 }
 
 view Column(captions: List<Caption>, is_revealed: Bool) {

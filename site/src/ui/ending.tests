@@ -96,3 +96,23 @@ test "a stray press on the way in doesn't end the evening, but one while paused 
   tab.press("space")
   expect tab.count(css("#score")) == 1
 }
+
+test "the copied link opens the evening that was just played" {
+  tab = sit_down(3)
+  wait(1s)
+  tab.press("space")
+  wait(1s)
+  tab.click("Another evening")
+  wait(30.05s)
+  cards = tab.texts(css(".ledger li"))
+  tab.press("space")
+  wait(1s)
+  tab.click("Copy a link to it")
+  expect tab.is_visible("Copied. Whoever opens it gets this same evening.")
+  (_, number) = (tab.copied() else "").cut_text("/?evening=")
+  expect number != "3"
+
+  friend = sit_down((number else "").to_int() else panic("the link has no number"))
+  wait(30.05s)
+  expect friend.texts(css(".ledger li")) == cards
+}

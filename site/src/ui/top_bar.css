@@ -30,9 +30,11 @@ h1 {
 
 progress { flex: 1; min-width: 0; }
 small { color: var(--faded); }
+#best { margin-inline-end: 0.5rem; white-space: nowrap; }
 
 .tools {
   display: flex;
+  align-items: center;
   justify-content: end;
 }
 

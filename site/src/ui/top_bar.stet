@@ -2,6 +2,7 @@
 import icons { Icon }
 import ../game
 import ../rules/clock
+import ../saved
 
 pub view TopBar(on.help) {
   <header>
@@ -18,6 +19,7 @@ pub view TopBar(on.help) {
 
     // Space presses one of these while it has the focus. A click hands the focus back to the game.
     <div class="tools" on.keydown.space={event.stop_propagation()}>
+      if saved.best_score > 0 { <small id="best">"Best: {saved.best_score}"</small> }
       if game.is_under_way {
         <button
           class="ghost icon"

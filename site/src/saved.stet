@@ -1,0 +1,14 @@
+// What the browser remembers between visits.
+import json { Json }
+import storage
+
+data Saved { best_score: Size = 0 }
+Saved is Json
+
+live slot = storage.slot("king-orders-soup", Saved {})
+
+pub live best_score = @slot.value.best_score
+
+pub fn record_score(score: Int) {
+  @slot.change(it => it.best_score = max(it.best_score, score))
+}

@@ -1,0 +1,26 @@
+import test_tabs { css, open_tab, wait }
+import ./playing { gather_a_crowd, sit_down }
+
+with test_tabs
+
+test "the best score outlasts a worse evening and a reload" {
+  tab = gather_a_crowd()
+  expect tab.count(css("#best")) == 0
+  tab.press("space")
+  expect tab.texts(css("#standing")) == ["your best yet!"]
+  wait(1s)
+  tab.click("Another evening")
+  wait(5s)
+  tab.press("space")
+  expect tab.texts(css("#standing")) == ["points"]
+  tab.reload()
+  expect tab.texts(css("#best")) == ["Best: 395"]
+}
+
+test "a full or damaged store doesn't spoil the reveal" {
+  tab = gather_a_crowd()
+  tab.store(:local, "king-orders-soup", "\{\"best_score\": -5")
+  tab.set_storage_full(true)
+  tab.press("space")
+  expect tab.texts(css("#score")) == ["395"]
+}
