@@ -3,6 +3,7 @@ import widgets/dialog
 import widgets/shortcuts { Command }
 import ./art/scene { Scene }
 import ./game
+import ./sound { Accompaniment }
 import ./ui/controls { Controls, Ploy }
 import ./ui/ending { Ending }
 import ./ui/ledger { Ledger, Ticker }
@@ -44,6 +45,7 @@ view Page() {
       }
     />
     if game.evening.is_over() { <Ending evening={game.evening}/> } else { <Inn/> }
+    <Accompaniment/>
     if @shows_help { <Help on.close={@shows_help = false}/> }
   </main>
 }
@@ -84,7 +86,13 @@ view Stage() {
       </svg>
     </div>
     if game.is_paused {
-      <button class="paused" on.click={game.toggle_pause()}>"Paused. Carry on"</button>
+      <button
+        class="paused"
+        on.keydown.space={event.stop_propagation()}
+        on.click={game.toggle_pause()}
+      >
+        "Paused. Carry on"
+      </button>
     }
   </div>
 }

@@ -7,6 +7,7 @@ import ./rules/inn
 with test_tabs
 
 test "everyone is drawn where the rules have them" {
+  set_time_limit(120s)
   tab = sit_down(1)
   wait(20.05s)
   var evening = Evening(1)
@@ -20,6 +21,7 @@ test "everyone is drawn where the rules have them" {
 
 test "the clock waits for the player to sit down" {
   tab = open_tab("/")
+  tab.click("Turn sound off")
   wait(10s)
   tab.press("1")
   expect tab.texts(css("#time")) == ["7:00"]
@@ -98,7 +100,39 @@ test "one ploy too many, and those who were a clue short guess and make amends" 
 
 test "a link to an evening that doesn't exist opens some other" {
   tab = open_tab("/?evening={each("0", "10000", "-3", "soup", "")}")
+  tab.click("Turn sound off")
   tab.click("Ask for a table")
   wait(2.05s)
   expect tab.texts(css("#time")) == ["7:05"]
+}
+
+test "Space presses a button that the keyboard has moved to, and doesn't end the evening" {
+  tab = sit_down(3)
+  wait(1s)
+  tab.press_in("Order soup", "space")
+  tab.press_in("Pause", "space")
+  expect tab.texts(css("#forecast-soup")) == ["Used"] and tab.is_visible("Paused. Carry on")
+  tab.press("space")
+  expect tab.is_visible("Pause")
+  tab.press("p")
+  tab.press_in("Paused. Carry on", "space")
+  expect tab.is_visible("Pause")
+}
+
+test "the page survives random use" {
+  set_time_limit(120s)
+  sit_down(3).run_random_steps(60)
+}
+
+test "every screen fits a phone, with the King in view and the sound on" {
+  set_time_limit(120s)
+  tab = open_tab("/?evening=3")
+  tab.resize(360, 740)
+  expect not tab.overflows_horizontally(css("html"))
+  tab.click("Ask for a table")
+  wait(5s)
+  king = tab.bounding_box(css("#stranger"))
+  expect 100.0 < king.x < 200.0 and not tab.overflows_horizontally(css("html"))
+  tab.click("Throw off the cloak")
+  expect not tab.overflows_horizontally(css("html"))
 }

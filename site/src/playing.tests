@@ -1,8 +1,10 @@
 // Helpers for the page tests.
 import test_tabs { BrowserTab, open_tab, wait }
 
+// The sound is turned off because it needs Chromium, where a long evening is slow to play.
 pub fn sit_down(number: Int) -> BrowserTab {
   tab = open_tab("/?evening={number}")
+  if tab.is_visible("Turn sound off") { tab.click("Turn sound off") }
   tab.click("Ask for a table")
   tab
 }

@@ -24,3 +24,14 @@ test "a full or damaged store doesn't spoil the reveal" {
   tab.press("space")
   expect tab.texts(css("#score")) == ["395"]
 }
+
+test "turning the sound off is remembered, and leaves Space to the game" {
+  tab = open_tab("/?evening=3")
+  tab.click("Ask for a table")
+  wait(500ms)
+  tab.click("Turn sound off")
+  tab.press("space")
+  expect tab.count(css("#score")) == 1
+  tab.reload()
+  expect tab.is_visible("Turn sound on")
+}

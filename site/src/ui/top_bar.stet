@@ -17,29 +17,30 @@ pub view TopBar(on.help) {
       <small>"midnight"</small>
     </div>
 
-    // Space presses one of these while it has the focus. A click hands the focus back to the game.
-    <div class="tools" on.keydown.space={event.stop_propagation()}>
+    // Space presses one of these while it has the focus. A click leaves the focus with the game.
+    <div
+      class="tools"
+      on.keydown={if event.key == " " { event.stop_propagation() }}
+      on.mousedown.prevent={}
+    >
       if saved.best_score > 0 { <small id="best">"Best: {saved.best_score}"</small> }
       if game.is_under_way {
         <button
           class="ghost icon"
           aria-label={if game.is_paused { "Resume" } else { "Pause" }}
-          on.click={
-            game.toggle_pause()
-            Window.focus("stage")
-          }
+          on.click={game.toggle_pause()}
         >
           if game.is_paused { <Icon name={icons.play}/> } else { <Icon name={icons.pause}/> }
         </button>
       }
       <button
         class="ghost icon"
-        aria-label="How to play"
-        on.click={
-          Window.focus("stage")
-          on.help()
-        }
+        aria-label={if saved.is_muted { "Turn sound on" } else { "Turn sound off" }}
+        on.click={saved.toggle_sound()}
       >
+        if saved.is_muted { <Icon name={icons.volume_x}/> } else { <Icon name={icons.volume_2}/> }
+      </button>
+      <button class="ghost icon" aria-label="How to play" on.click={on.help()}>
         <Icon name={icons.circle_question_mark}/>
       </button>
     </div>
