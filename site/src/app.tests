@@ -68,32 +68,33 @@ test "a pause, the rules and a hidden tab each stop the clock" {
 
 test "the cards, the plates and the buttons all show how things stand" {
   tab = gather_a_crowd()
-  expect tab.texts(css(".ledger .worth")) == ["70", "70", "130", "115", "50", "85", "75"]
+  expect tab.texts(css(".ledger .worth")) == ["70", "70", "130", "115", "70", "85", "75"]
   expect tab.texts(css(".ledger .room"))
-    == ["hall", "kitchen", "kitchen", "hall", "hall", "hall", "gallery"]
-  expect tab.texts(css(".ledger .in-view .name")) == ["Mr. Grubb", "Nell", "Wat", "Orlando", "Dot"]
-  expect tab.count(css("#card-potboy .known")) == 4 and tab.count(css("#card-potboy i")) == 5
+    == ["hall", "gallery", "kitchen", "hall", "gallery", "hall", "gallery"]
+  expect tab.texts(css(".ledger .in-view .name"))
+    == ["Mr. Grubb", "Mrs. Grubb", "Nell", "Wat", "Orlando", "Dot"]
+  expect tab.count(css("#card-potboy .known")) == 3 and tab.count(css("#card-potboy i")) == 5
   expect tab.texts(css(".plate.in-view"))
-    == ["Mr. Grubb 70", "Nell 115", "Wat 50", "Orlando 85", "Dot 75"]
+    == ["Mr. Grubb 70", "Mrs. Grubb 70", "Nell 115", "Wat 70", "Orlando 85", "Dot 75"]
   expect tab.texts(css(".plate.mid-insult")) == ["Nell 115", "Orlando 85", "Dot 75"]
   expect tab.count(css(".bubble.rude")) == 3
-  expect tab.texts(css("#witnesses")) == ["5 of 7 would see, 3 mid-insult!"]
-  expect tab.texts(css("#stakes")) == ["395"]
+  expect tab.texts(css("#witnesses")) == ["6 of 7 would see, 3 mid-insult!"]
+  expect tab.texts(css("#stakes")) == ["485"]
   expect tab.texts(css("#forecast-soup *"))
-    == ["6 would hear, in hall and kitchen", "3 would guess!"]
+    == ["4 would hear, in hall and kitchen", "1 would guess!"]
   expect tab.texts(css("#forecast-coin *"))
-    == ["4 would hear, in hall and parlor", "2 would guess!"]
+    == ["3 would hear, in hall and parlor", "1 would guess!"]
   expect tab.texts(css(".ticker")) == ["Orlando charged the King to stop playing. +10"]
 }
 
-test "one ploy too many, and those who were a clue short guess and make amends" {
+test "one ploy too many, and somebody who was a clue short guesses and makes amends" {
   tab = gather_a_crowd()
   expect tab.count(css(".guessed")) == 0
   tab.click("Order soup")
   wait(100ms)
-  expect tab.texts(css(".guessed .name")) == ["Mrs. Grubb", "Nell", "Wat"]
+  expect tab.texts(css(".guessed .name")) == ["Nell"]
   expect tab.texts(css("#card-barmaid .worth")) == ["90"]
-  expect tab.texts(css(".ticker")) == ["Mrs. Grubb noticed the royal “we”. Mrs. Grubb has guessed!"]
+  expect tab.texts(css(".ticker")) == ["Nell noticed the royal “we”. Nell has guessed!"]
   expect becomes_true(15s, () => tab.has_text(css("#stage"), "A hot towel"))
   expect tab.texts(css("#card-barmaid .worth")) == ["60"]
 }

@@ -12,10 +12,10 @@ pub fn sit_down(number: Int) -> BrowserTab {
 // On evening 3, this hums the anthem at 9:40 and waits until ten o'clock. By then:
 //
 //     Mr. Grubb   hall     30 + 10 + 30
-//     Mrs. Grubb  kitchen  30 + 20 + 20
+//     Mrs. Grubb  gallery  30 + 20 + 20
 //     Big Bertha  kitchen  20 + 30 + 20 + 30 + 30
 //     Nell        hall     10 + 20 + 30 + 20 + 10, mid-insult
-//     Wat         hall     10 + 10 + 10 + 20
+//     Wat         gallery  10 + 10 + 10 + 20 + 20
 //     Orlando     hall     20 + 30 + 10, mid-insult
 //     Dot         gallery  20 + 20 + 10, mid-insult
 pub fn gather_a_crowd() -> BrowserTab {

@@ -14,7 +14,7 @@ test "the best score outlasts a worse evening and a reload" {
   tab.press("space")
   expect tab.texts(css("#standing")) == ["points"]
   tab.reload()
-  expect tab.texts(css("#best")) == ["Best: 395"]
+  expect tab.texts(css("#best")) == ["Best: 485"]
 }
 
 test "a full or damaged store doesn't spoil the reveal" {
@@ -22,7 +22,7 @@ test "a full or damaged store doesn't spoil the reveal" {
   tab.store(:local, "king-orders-soup", "\{\"best_score\": -5")
   tab.set_storage_full(true)
   tab.press("space")
-  expect tab.texts(css("#score")) == ["395"]
+  expect tab.texts(css("#score")) == ["485"]
 }
 
 test "turning the sound off is remembered, and leaves Space to the game" {

@@ -26,7 +26,7 @@ fn stance_of(servant: Servant) -> Stance {
   match servant.errand {
     :chore(chore) => if has_rich_guest(chore.room) { :bowing } else { :standing }
     :slight(_) => :jeering
-    :stare => :peering
+    :stare(_) => :peering
     :realize => :recoiling
     :fetch_gift => :standing
     :amends(_) => :bowing
@@ -39,7 +39,7 @@ pub fn mood_of(servant: Servant) -> Mood {
   match servant.errand {
     :chore(chore) => if has_arrived and has_rich_guest(chore.room) { :fawning } else { :smug }
     :slight(_) => if has_arrived { :sneering } else { :smug }
-    :stare => :curious
+    :stare(_) => :curious
     :realize => :aghast
     :fetch_gift | :amends(_) | :grovel => :sorry
   }

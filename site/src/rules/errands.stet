@@ -7,7 +7,7 @@ import ./slights { Slight }
 pub type Errand =
   | chore(Chore)
   | slight(Slight)
-  | stare
+  | stare(from: Room)
   | realize
   | fetch_gift
   | amends(Slight)
@@ -20,7 +20,7 @@ pub fn Errand.is_contrite(self) -> Bool { self is :realize | :fetch_gift | :amen
 pub table length_of(errand: Errand) -> u8 {
   :chore(_)   => 45
   :slight(_)  => 32
-  :stare      => 45
+  :stare(_)   => 45
   :realize    => 14
   :fetch_gift => 6
   :amends(_)  => 28
@@ -32,7 +32,8 @@ pub fn place_of(errand: Errand, who: Who) -> Place? {
   match errand {
     :chore(chore) => chore.room.place((chore.along + elbow_room(who)).clamp(0, inn.floor_length))
     :slight(slight) | :amends(slight) => spot_in(slight.room, who)
-    :stare | :grovel => spot_in(:hall, who)
+    :stare(room) => spot_in(room, who)
+    :grovel => spot_in(:hall, who)
     :fetch_gift => spot_in(who.haunt, who)
     :realize => none
   }

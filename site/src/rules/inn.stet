@@ -70,6 +70,10 @@ pub fn has_view_of_king(place: Place) -> Bool {
   room_at(place) is :hall | :gallery
 }
 
+pub fn nearest_view_of_king(place: Place) -> Room {
+  if room_at(place) is :kitchen | :hall | :parlor { :hall } else { :gallery }
+}
+
 pub fn distance(from: Place, to: Place) -> Int {
   gap = (to - from).abs()
   min(gap, ring_length - gap)

@@ -31,7 +31,7 @@ pub type Servant {
   claim @errand.is_contrite() == (@suspicion.leads.size >= @who.wits)
   claim @errand.is_contrite() or (every misdeed in @conscience.misdeeds { misdeed.stands() })
   // It takes a clue to make anybody curious.
-  claim if @is_curious or @errand == :stare { not @suspicion.leads.is_empty() }
+  claim if @is_curious or @errand is :stare(_) { not @suspicion.leads.is_empty() }
   // A slight is on their conscience once they've begun it, in its proper room, and not before.
   claim if @errand is :slight(slight) {
     slight.owner == @who
@@ -127,7 +127,7 @@ fn Servant.move_on(edit self) {
 
   @errand = next
   @stage = :on_the_way
-  if next == :stare { @is_curious = false }
+  if next is :stare(_) { @is_curious = false }
 }
 
 // They run off for a peace offering before each apology.
@@ -138,27 +138,27 @@ fn Servant.next_penance(self) -> Errand {
 
 // They're rude to the stranger if they can think of anything new, and then stay for a good look.
 fn Servant.next_visit(edit self) -> Errand {
-  if @is_off_to_insult_king() { return :stare }
-  slight = @pick_slight(must_be_to_his_face: true) else return :stare
+  viewpoint = inn.nearest_view_of_king(@place)
+  if @is_about_a_slight_in(viewpoint) { return :stare(viewpoint) }
+  slight = @pick_slight(room: viewpoint) else return :stare(viewpoint)
   :slight(slight)
 }
 
 fn Servant.next_in_routine(edit self) -> Errand {
   if @errand is :chore(_) and @dice.chance(spite) {
-    if @pick_slight(must_be_to_his_face: false) is some(slight) { return :slight(slight) }
+    if @pick_slight() is some(slight) { return :slight(slight) }
   }
 
   others = chores.chores_of(@who).filter(chore => @errand != :chore(chore))
   :chore(@dice.choice(others) else panic("everyone has several chores"))
 }
 
-fn Servant.pick_slight(edit self, must_be_to_his_face: Bool) -> Slight? {
+fn Servant.pick_slight(edit self, room: Room? = none) -> Slight? {
   claim identical(self, Servant { ..old self, dice: @dice })
   claim if result is some(slight) { @conscience.can_commit(slight) }
 
   fresh = Slight.all.filter(
-    slight => @conscience.can_commit(slight)
-      and (slight.is_to_his_face() or not must_be_to_his_face)
+    slight => @conscience.can_commit(slight) and (room is none or room == slight.room)
   )
   if fresh.is_empty() { return none }
   fresh[@dice.below(fresh.size)]
@@ -185,15 +185,17 @@ fn Servant.come_to_look(edit self) {
   proved require not @has_guessed() and not @suspicion.leads.is_empty()
 
   // Somebody who is already staring starts their stare again.
-  if @errand == :stare {
+  if @errand is :stare(_) {
     @stage = :on_the_way
     return
   }
 
   @is_curious = true
-  if @insult() is none and not @is_off_to_insult_king() { @move_on() }
+  if @insult() is none and not @is_about_a_slight_in(inn.nearest_view_of_king(@place)) {
+    @move_on()
+  }
 }
 
-fn Servant.is_off_to_insult_king(self) -> Bool {
-  @errand is :slight(slight) and slight.is_to_his_face()
+fn Servant.is_about_a_slight_in(self, room: Room) -> Bool {
+  @errand is :slight(slight) and slight.room == room
 }

@@ -18,13 +18,23 @@ test "left alone, everyone piles up slights and nobody is sorry" (seed: u16) {
   }
 }
 
-test "one ploy brings anybody to insult the King to his face" (who: Who, seed: u16) {
+test "one ploy brings anybody to the nearest view of the King, to insult him or stare" (
+  who: Who,
+  seed: u16,
+) {
   var servant = with_clues(Servant(who, seed), 1)
-  for now in 1..=150 {
-    if servant.insult() is none { servant = servant.carried_on(now) }
+  viewpoint = inn.nearest_view_of_king(servant.place)
+  for now in 1..=100 {
+    if servant.stage is :on_the_way { servant = servant.carried_on(now) }
   }
 
-  expect servant.insult() is not none and servant.sees_king()
+  has_a_slight_for_it = Slight.all.any(slight => slight.owner == who and slight.room == viewpoint)
+  expect servant.room() == viewpoint and servant.sees_king()
+  expect if has_a_slight_for_it {
+    servant.insult() is not none
+  } else {
+    servant.errand == :stare(viewpoint)
+  }
 }
 
 test "whoever guesses breaks off in the middle of an insult" {

@@ -49,5 +49,3 @@ pub table Slight  | owner: Who | points: Int | room: Room {
 }
 
 claim every slight: Slight { 10 <= slight.points <= 30 }
-
-pub fn Slight.is_to_his_face(self) -> Bool { @room is :hall | :gallery }

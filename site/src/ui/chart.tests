@@ -7,21 +7,21 @@ test "the chart marks the player's moment, and the better one that was coming" {
   tab = gather_a_crowd()
   tab.press("space")
   expect tab.texts(css("figcaption"))
-    == ["Had you waited until 10:05, you'd have scored 545 points."]
+    == ["Had you waited until 10:04, you'd have scored 520 points."]
 
-  // 395 is 94 of the 130 units that 545 takes up, so it's 36 from the top.
+  // 485 is 121 of the 130 units that 520 takes up, so it's 9 from the top.
   expect tab.attribute(css("circle.chosen"), "cx") == "720"
-  expect tab.attribute(css("circle.chosen"), "cy") == "36"
-  expect tab.attribute(css("circle.best"), "cx") == "740"
-  expect (tab.attribute(css("polygon.past"), "points") else "").ends_with(" 720,36 720,130")
-  expect (tab.attribute(css("polygon.future"), "points") else "").starts_with("720,130 720,36 ")
+  expect tab.attribute(css("circle.chosen"), "cy") == "9"
+  expect tab.attribute(css("circle.best"), "cx") == "739"
+  expect (tab.attribute(css("polygon.past"), "points") else "").ends_with(" 720,9 720,130")
+  expect (tab.attribute(css("polygon.future"), "points") else "").starts_with("720,130 720,9 ")
 }
 
 test "waiting as the chart advises scores what it promised" {
   tab = gather_a_crowd()
-  wait(2s)
+  wait(1.9s)
   tab.press("space")
-  expect tab.texts(css("#score")) == ["545"]
+  expect tab.texts(css("#score")) == ["520"]
   expect tab.texts(css("figcaption")) == ["No moment of this evening would have scored more."]
 }
 
@@ -29,5 +29,5 @@ test "waiting too long is told when the best chance was" {
   tab = gather_a_crowd()
   wait(20s)
   tab.press("space")
-  expect tab.texts(css("figcaption")) == ["Your best chance was at 10:05, for 545 points."]
+  expect tab.texts(css("figcaption")) == ["Your best chance was at 10:04, for 520 points."]
 }

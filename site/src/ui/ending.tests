@@ -6,12 +6,13 @@ with test_tabs
 test "the tableau captions each person, and only witnesses score" {
   tab = gather_a_crowd()
   tab.click("Throw off the cloak")
-  expect tab.texts(css("#score")) == ["395"]
-  expect tab.is_visible("Osric the Not Amused")
+  expect tab.texts(css("#score")) == ["485"]
+  expect tab.is_visible("Osric the Terrible")
   expect tab.texts(css("#summary"))
-    == ["At 10:00 the cloak came off before 5 of the 7 staff, 3 of them mid-insult."]
-  expect tab.texts(css(".witness h3")) == ["Mr. Grubb", "Orlando", "Dot", "Nell", "Wat"]
-  expect tab.texts(css(".witness .points")) == ["70", "85", "75", "115", "50"]
+    == ["At 10:00 the cloak came off before 6 of the 7 staff, 3 of them mid-insult."]
+  expect tab.texts(css(".witness h3"))
+    == ["Mrs. Grubb", "Mr. Grubb", "Orlando", "Dot", "Nell", "Wat"]
+  expect tab.texts(css(".witness .points")) == ["70", "70", "85", "75", "115", "70"]
   expect tab.texts(css("#caption-minstrel li")) == [
     "7:23 Did an impression of the King 20",
     "8:12 Sang that the King is a pudding in a hat 30",
@@ -19,12 +20,11 @@ test "the tableau captions each person, and only witnesses score" {
     "Caught mid-insult! 25",
   ]
 
-  expect tab.texts(css(".absent small"))
-    == ["the landlady, safe in the kitchen", "the cook, safe in the kitchen"]
-  expect tab.texts(css(".absent .points")) == ["0", "0"]
-  expect tab.count(css(".absent li")) == 8 and tab.count(css(".absent b")) == 0
+  expect tab.texts(css(".absent small")) == ["the cook, safe in the kitchen"]
+  expect tab.texts(css(".absent .points")) == ["0"]
+  expect tab.count(css(".absent li")) == 5 and tab.count(css(".absent b")) == 0
   expect tab.count(css("#majesty")) == 1 and tab.count(css("#stranger")) == 0
-  expect tab.count(css(".frame .recoiling")) == 5 and tab.count(css(".plate")) == 5
+  expect tab.count(css(".frame .recoiling")) == 6 and tab.count(css(".plate")) == 6
 }
 
 test "amends are struck out and score nothing, and a guess shows its evidence" {
@@ -55,7 +55,7 @@ test "the tableau stays frozen, whatever is pressed" {
   frozen = tab.screen()
   for key in ["space", "enter", "1", "p"] { tab.press(key) }
   wait(200s)
-  expect tab.screen() == frozen and tab.texts(css("#score")) == ["395"]
+  expect tab.screen() == frozen and tab.texts(css("#score")) == ["485"]
 }
 
 test "at midnight the King is thrown out, and the rumors are still credited" {
@@ -71,7 +71,7 @@ test "at midnight the King is thrown out, and the rumors are still credited" {
   expect tab.count(css(".witness")) == 0 and tab.count(css(".absent")) == 7
   expect tab.count(css("#majesty")) == 0
   expect tab.texts(css("#caption-landlady .guess"))
-    == ["Guessed at 10:12, from the portrait, the anthem, the royal “we” (told by Orlando)."]
+    == ["Guessed at 10:40, from the portrait, the anthem, the royal “we” (told by Orlando)."]
 }
 
 test "a replay starts the same evening afresh" {
@@ -84,7 +84,7 @@ test "a replay starts the same evening afresh" {
   tab.press("2")
   wait(8s)
   tab.press("space")
-  expect tab.texts(css("#score")) == ["395"]
+  expect tab.texts(css("#score")) == ["485"]
 }
 
 test "a stray press on the way in doesn't end the evening, but one while paused does" {
