@@ -92,6 +92,7 @@ test "one ploy too many, and somebody who was a clue short guesses and makes ame
   expect tab.count(css(".guessed")) == 0
   tab.click("Order soup")
   wait(100ms)
+  expect tab.count(css(".inkling")) == 4
   expect tab.texts(css(".guessed .name")) == ["Nell"]
   expect tab.texts(css("#card-barmaid .worth")) == ["90"]
   expect tab.texts(css(".ticker")) == ["Nell noticed the royal “we”. Nell has guessed!"]

@@ -16,6 +16,9 @@
 .kneeling .trunk { transform: translateY(14px) rotate(16deg); animation: bow 0.45s infinite alternate var(--fidgeting); }
 .recoiling .trunk { transform: rotate(-11deg); }
 
+.inkling circle { fill: #1d6fa5; stroke: #fff; stroke-width: 2; }
+.inkling text { fill: #fff; font-size: 20px; font-weight: 700; text-anchor: middle; }
+
 @keyframes stride {
   from { rotate: -22deg; }
   to { rotate: 22deg; }

@@ -85,3 +85,11 @@ view Arm(who: Who, x: Int, y: Int) {
     <circle cx={x} cy={y} r="5.5" fill={faces.skin_of(who)} stroke-width="1.5"/>
   </g>
 }
+
+// This shows beside the head of somebody who has just learned a clue.
+pub view Inkling() {
+  <g class="inkling">
+    <circle cx="32" cy="-124" r="13"/>
+    <text x="32" y="-117">"?"</text>
+  </g>
+}

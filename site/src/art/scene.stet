@@ -1,8 +1,9 @@
 // The whole picture, from back to front.
 import ../rules/evening { Evening }
+import ../rules/servant { Servant }
 import ./bubbles { Bubbles }
 import ./building { BackWalls, Frame, RoomNames, Sky }
-import ./figure { Figure }
+import ./figure { Figure, Inkling }
 import ./furniture { Furniture }
 import ./guests { Guests }
 import ./king { Glory, Majesty, Stranger }
@@ -23,6 +24,7 @@ pub view Scene(evening: Evening) {
 
       <g class="moving servant" id="servant-{servant.who.name}" style.translate="{at.x}px {at.y}px">
         <Figure who={servant.who} pose={poses.pose_of(servant, evening.is_revealed)}/>
+        if has_just_learned(servant, evening) { <Inkling/> }
       </g>
     }
     <Frame/>
@@ -30,4 +32,9 @@ pub view Scene(evening: Evening) {
     <Plates evening={evening}/>
     <Bubbles evening={evening}/>
   </g>
+}
+
+fn has_just_learned(servant: Servant, evening: Evening) -> Bool {
+  latest = servant.suspicion.leads.last() else return false
+  evening.now - latest.at < 18 and not evening.is_over()
 }

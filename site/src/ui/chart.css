@@ -40,3 +40,7 @@ li.past::before { background: #d9a441; }
 li.future::before { background: #6c5c74; }
 li.chosen::before { border-radius: 50%; background: #ff5a5f; }
 li.best::before { border: 2px solid var(--cream); border-radius: 50%; }
+
+@media (max-width: 640px) {
+  text { font-size: 32px; }
+}

@@ -73,7 +73,8 @@ h2 { margin: 0; font-size: 1.6rem; font-style: italic; line-height: 1.15; }
 
 @media (max-width: 1000px) {
   .ending { grid-template-columns: repeat(auto-fit, minmax(17rem, 1fr)); padding-inline: 0.5rem; }
-  .middle { grid-area: auto / 1 / auto / -1; }
-  .column { display: contents; }
+  .middle, .column { display: contents; }
+  .middle > :global(*) { grid-column: 1 / -1; }
+  .middle > :global(figure) { order: 2; }
   h2 { font-size: 1.3rem; }
 }

@@ -20,6 +20,11 @@
   font-weight: 700;
 }
 
+.pitch small {
+  margin-top: 0.5rem;
+  color: var(--faded);
+}
+
 .how-to-play {
   display: grid;
   grid-template-columns: repeat(auto-fit, minmax(13rem, 1fr));

@@ -10,6 +10,7 @@ pub view Welcome() {
       <button class="primary" autofocus on.click={game.begin(game.evening.number)}>
         "Ask for a table"
       </button>
+      <small class="narrow-only">"Swipe the inn to look into its other rooms."</small>
     </div>
     <HowToPlay/>
   </div>
@@ -26,7 +27,7 @@ pub view HowToPlay() {
     <li>
       <h2><Icon name={icons.ear}/>"Mind the gossip"</h2>
       <p>
-        "A ploy draws a crowd, but it's also a clue, and clues spread. Whoever guesses starts making amends."
+        "A ploy draws a crowd, but it's also a clue, and clues spread. Whoever guesses makes amends, and your points melt away."
       </p>
     </li>
     <li>

@@ -3,20 +3,17 @@ import ../rules/clock
 import ../rules/evening { Evening }
 import ../rules/tableau
 
-table epithet(score: Size) -> Str {
-  0         => "the Unnoticed"
-  1..=149   => "the Hasty"
-  150..=299 => "the Mildly Put Out"
-  300..=449 => "the Not Amused"
-  450..=599 => "the Terrible"
-  else      => "the Magnificently Petty"
+table epithet(score: Int) -> Str {
+  1..=149    => "the Faintly Peeved"
+  150..=299  => "the Rather Put Out"
+  300..=449  => "the Not Amused"
+  450..=599  => "the Terrible"
+  600..=9999 => "the Magnificently Petty"
+  else       => "the Anticlimactic"
 }
 
 pub fn headline(evening: Evening) -> Text {
-  if not evening.is_revealed { return "Osric the Thrown Out" }
-  score = tableau.score(evening)
-  is_late = evening.staff.count(servant => servant.has_guessed()) > evening.staff.size / 2
-  if is_late and score < 150 { "Osric the Tardy" } else { "Osric {epithet(max(score, 0))}" }
+  "Osric {if evening.is_revealed { epithet(tableau.score(evening)) } else { "the Thrown Out" }}"
 }
 
 pub fn summary(evening: Evening) -> Text {
