@@ -21,9 +21,10 @@ pub data Caption {
   guessed_from: List<Lead>,
 }
 
-// What a servant is worth to the King if they see the crown now.
+// What a servant is worth as a witness. Nobody can be caught at an insult behind the King's back.
 pub fn worth_of(servant: Servant) -> Int {
-  servant.conscience.guilt() + (if servant.insult() is none { 0 } else { mid_insult_bonus })
+  can_be_caught = servant.sees_king() and servant.insult() is not none
+  servant.conscience.guilt() + (if can_be_caught { mid_insult_bonus } else { 0 })
 }
 
 // What throwing off the cloak would score now.
@@ -39,6 +40,7 @@ pub fn captions(evening: Evening) -> List<Caption> {
       and caption.room == servant.room()
       and caption.saw_crown == (evening.is_revealed and servant.sees_king())
       and caption.misdeeds == servant.conscience.misdeeds
+      and caption.points == owed_by(servant, evening)
       and caption.caught_at == (if caption.saw_crown { servant.insult() } else { none })
   }
 

@@ -56,3 +56,10 @@ test "a King who never takes off his cloak scores nothing" {
   expect score(evening) == 0
   expect captions(evening).all(caption => not caption.saw_crown)
 }
+
+test "a slight behind the King's back doesn't promise a bonus" {
+  var evening = Evening(3)
+  run_to(edit evening, 112)
+  cook = evening.staff[Int(Who.cook)]
+  expect cook.insult() == some(:dishwater) and worth_of(cook) == 20
+}

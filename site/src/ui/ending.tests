@@ -58,7 +58,7 @@ test "the tableau stays frozen, whatever is pressed" {
   expect tab.screen() == frozen and tab.texts(css("#score")) == ["485"]
 }
 
-test "at midnight the King is thrown out, and the rumors are still credited" {
+test "at midnight it's too late to score, and the rumors are still credited" {
   set_time_limit(120s)
   tab = sit_down(3)
   wait(64.05s)
@@ -67,7 +67,7 @@ test "at midnight the King is thrown out, and the rumors are still credited" {
   tab.press("1")
   wait(53s)
   tab.press("space")
-  expect tab.is_visible("Osric the Thrown Out") and tab.texts(css("#score")) == ["0"]
+  expect tab.is_visible("Osric the Forever Incognito") and tab.texts(css("#score")) == ["0"]
   expect tab.count(css(".witness")) == 0 and tab.count(css(".absent")) == 7
   expect tab.count(css("#majesty")) == 0
   expect tab.texts(css("#caption-landlady .guess"))

@@ -13,7 +13,7 @@ table epithet(score: Int) -> Str {
 }
 
 pub fn headline(evening: Evening) -> Text {
-  "Osric {if evening.is_revealed { epithet(tableau.score(evening)) } else { "the Thrown Out" }}"
+  "Osric {if evening.is_revealed { epithet(tableau.score(evening)) } else { "the Forever Incognito" }}"
 }
 
 pub fn summary(evening: Evening) -> Text {
