@@ -98,6 +98,7 @@ test "one ploy too many, and somebody who was a clue short guesses and makes ame
   expect tab.texts(css(".ticker")) == ["Nell noticed the royal “we”. Nell has guessed!"]
   expect becomes_true(15s, () => tab.has_text(css("#stage"), "A hot towel"))
   expect tab.texts(css("#card-barmaid .worth")) == ["60"]
+  expect becomes_true(2s, () => tab.texts(css(".ticker")) == ["Nell made amends. −30"])
 }
 
 test "a link to an evening that doesn't exist opens some other" {
@@ -137,4 +138,26 @@ test "every screen fits a phone, with the King in view and the sound on" {
   expect 100.0 < king.x < 200.0 and not tab.overflows_horizontally(css("html"))
   tab.click("Throw off the cloak")
   expect not tab.overflows_horizontally(css("html"))
+}
+
+test "a spill stains the cloak, and a rumor is credited to its teller" {
+  tab = sit_down(3)
+  wait(40.35s)
+  expect tab.count(css("#soup-stain")) == 0
+  wait(100ms)
+  expect tab.texts(css(".ticker")) == ["Nell poured soup into the royal lap. +30"]
+  expect tab.count(css("#soup-stain")) == 1
+  wait(7.6s)
+  expect tab.texts(css(".ticker")) == ["Wat told Big Bertha about the portrait."]
+}
+
+test "a ploy ends a pause, unless it has been used" {
+  tab = sit_down(3)
+  wait(1s)
+  tab.press("p")
+  tab.press("1")
+  expect not tab.is_visible("Paused. Carry on")
+  tab.press("p")
+  tab.press("1")
+  expect tab.is_visible("Paused. Carry on")
 }

@@ -3,11 +3,18 @@ import ./playing { gather_a_crowd, sit_down }
 
 with test_tabs
 
-test "the best score outlasts a worse evening and a reload" {
+test "the best score outlasts a tie, a worse evening and a reload" {
   tab = gather_a_crowd()
   expect tab.count(css("#best")) == 0
   tab.press("space")
   expect tab.texts(css("#standing")) == ["your best yet!"]
+  wait(1s)
+  tab.click("Replay this one")
+  wait(64.05s)
+  tab.press("2")
+  wait(8s)
+  tab.press("space")
+  expect tab.texts(css("#score")) == ["485"] and tab.texts(css("#standing")) == ["points"]
   wait(1s)
   tab.click("Another evening")
   wait(5s)

@@ -38,7 +38,7 @@ pub view Stranger(evening: Evening) {
       />
     }
     if evening.has_happened(:lap) {
-      <ellipse cx="6" cy="-28" rx="15" ry="9" fill="#9aa84a" stroke="none"/>
+      <ellipse id="soup-stain" cx="6" cy="-28" rx="15" ry="9" fill="#9aa84a" stroke="none"/>
     }
     <Table has_soup={evening.has_happened(:thumb)}/>
     if clue is some(shown) { <Giveaway clue={shown}/> }

@@ -67,3 +67,16 @@ test "the reveal stops the clock, and midnight stops the reveal" {
   late.throw_off_cloak()
   expect late.now == clock.midnight and not late.is_revealed
 }
+
+test "a clue is passed on only after two seconds, so it can't cross the inn at once" (
+  number: EveningNumber,
+) {
+  var evening = Evening(number)
+  evening.try_ploy(:anthem)
+  run_to(edit evening, 700)
+  for lead in evening.staff.flat_map(servant => servant.suspicion.leads) {
+    :told(teller) = lead.source else continue
+    known = evening.staff[Int(teller)].suspicion.leads
+    expect known.any(own => own.clue == lead.clue and own.at + 20 <= lead.at)
+  }
+}
