@@ -21,3 +21,7 @@ test "neighboring places are next to each other in the picture" (place: Place) {
 test "the way from the kitchen to the loft is up the kitchen ladder" {
   expect step_toward(downstairs(4), upstairs(100), 10) == ring_length - 6
 }
+
+test "each room goes by its own name" {
+  expect Room.all.map(room => room.title) == Room.all.map(room => room.name)
+}
