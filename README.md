@@ -17,9 +17,12 @@ only been tried in Chromium.
 - **Space** throws off the cloak. Only people in the bright hall and gallery see the crown. Each of
   their slights scores 10 to 30, and each person caught mid-insult adds 25.
 - **1, 2 and 3** are ploys: order soup, hum the anthem, drop a coin. Each works once, and brings
-  whoever hears of it to look at you. But each is also a clue.
-- You let five more clues slip by accident, and the staff pass clues on by gossip. Whoever collects
-  enough of them guesses, stops being rude, and makes amends for one slight after another.
+  whoever hears of it to look at you. But each is also a clue. All three are heard in the hall. The
+  soup also carries to the kitchen, the coin to the parlor, and the anthem to every room upstairs.
+- You let five more clues slip by accident. Those are noticed in the hall alone, and not even from
+  the gallery. Any clue can be noticed for two and a half seconds.
+- The staff pass clues on by gossip, to others in the same room. Whoever collects enough of them
+  guesses, stops being rude, and makes amends for one slight after another.
 - **P** pauses. There's a button for everything too. At midnight it's too late, and you score nothing.
 
 Afterward a chart shows what every other moment would have scored, with the same ploys. An address

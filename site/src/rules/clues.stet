@@ -15,6 +15,8 @@ pub table Clue | is_ploy: Bool {
   portrait     | false
 }
 
+claim every clue: Clue { clue.is_ploy == (clue is :soup | :coin | :anthem) }
+
 pub table carries_to(clue: Clue, room: Room) -> Bool {
   _       | :hall                            => true
   :soup   | :kitchen                         => true
@@ -44,7 +46,11 @@ pub type Suspicion { pub readonly leads: List<Lead> }
 
 pub fn Suspicion.new() -> Suspicion { Suspicion { leads: [] } }
 
-pub fn Suspicion.knows(self, clue: Clue) -> Bool { @leads.any(lead => lead.clue == clue) }
+pub fn Suspicion.knows(self, clue: Clue) -> Bool {
+  claim result == any lead in @leads { lead.clue == clue }
+
+  @leads.any(lead => lead.clue == clue)
+}
 
 pub fn Suspicion.add(edit self, lead: Lead) {
   proved require not @knows(lead.clue)

@@ -2,7 +2,7 @@
 import random
 import ./cast { Who }
 import ./clock { Tick }
-import ./clues { Clue, Slip }
+import ./clues { Clue, Lead, Slip }
 import ./gossip
 import ./servant { Servant }
 import ./slights { Slight }
@@ -24,9 +24,26 @@ pub type Evening {
   // Everybody is there, and nobody is there twice.
   claim @staff.size == Who.all.size
   claim every i, servant in @staff { Int(servant.who) == i }
+  // No rumor comes from nowhere: whatever anybody knows, the King had given away by then.
+  claim every servant in @staff {
+    every lead in servant.suspicion.leads {
+      lead.at <= @now and (any slip in @slips { slip.clue == lead.clue and slip.at <= lead.at })
+    }
+  }
+  // Nobody is named as a teller unless they knew the clue first.
+  claim every servant in @staff {
+    every lead in servant.suspicion.leads { was_known_to_teller(lead, @staff) }
+  }
+
+spec fn was_known_to_teller(lead: Lead, staff: [Servant]) -> Bool {
+  :told(who) = lead.source else return true
+  Int(who) < staff.size
+    and (any own in staff[Int(who)].suspicion.leads { own.clue == lead.clue and own.at < lead.at })
+}
 
 pub fn Evening.new(number: EveningNumber) -> Evening {
-  claim result.now == 0 and not result.is_revealed
+  claim result.number == number and result.now == 0 and not result.is_revealed
+  claim every slip in result.slips { not slip.clue.is_ploy }
   claim every servant in result.staff {
     servant.conscience.misdeeds.is_empty() and servant.suspicion.leads.is_empty()
   }
@@ -57,14 +74,24 @@ pub fn Evening.tick(edit self) {
   claim @slips == old @slips and @is_revealed == old @is_revealed
 
   // Each servant either does just what they'd have done alone in the inn, or learns one new clue
-  // that they really did notice or were told.
+  // that they really did notice or were told, and reacts to nothing but that.
   claim old @is_over()
     or (every i, before in old @staff {
       identical(@staff[i], before.carried_on(@now))
         or (@staff[i].suspicion.leads.last() is some(lead)
           and @staff[i].suspicion.leads == before.suspicion.leads + [lead]
           and not before.suspicion.knows(lead.clue)
-          and gossip.is_founded(lead, before, old @staff, @slips, @now))
+          and gossip.is_founded(lead, before, old @staff, @slips, @now)
+          and identical(@staff[i], before.having_learned(lead)))
+    })
+
+  // Whoever is in range of a clue that's new to them notices one.
+  claim old @is_over()
+    or (every i, before in old @staff {
+      if gossip.has_something_to_notice(before, @slips, @now) {
+        @staff[i].suspicion.leads.size == before.suspicion.leads.size + 1
+          and @staff[i].suspicion.leads.last()?.source == some(:noticed)
+      }
     })
 
   // Only what they begin at this tick goes on their conscience.
@@ -80,9 +107,7 @@ pub fn Evening.tick(edit self) {
 // Taking in a clue uses up the tick, so nobody begins a slight and is stopped in the same instant.
 fn next_state(before: Servant, staff: [Servant], slips: [Slip], now: Tick) -> Servant {
   lead = gossip.news_for(before, staff, slips, now) else return before.carried_on(now)
-  var next = before
-  next.learn(lead)
-  next
+  before.having_learned(lead)
 }
 
 // The clue that the King is giving at this moment. If there are two, it's the newer.

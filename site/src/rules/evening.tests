@@ -80,3 +80,10 @@ test "a clue is passed on only after two seconds, so it can't cross the inn at o
     expect known.any(own => own.clue == lead.clue and own.at + 20 <= lead.at)
   }
 }
+
+test "each of the five accidents happens once, before midnight" (number: EveningNumber) {
+  slips = Evening(number).slips
+  expect slips.map(slip => slip.clue.name).sorted()
+    == ["clink", "ermine", "portrait", "ring", "wave"]
+  expect slips.all(slip => slip.at + clues.slip_length <= clock.midnight)
+}

@@ -25,3 +25,19 @@ test "the way from the kitchen to the loft is up the kitchen ladder" {
 test "each room goes by its own name" {
   expect Room.all.map(room => room.title) == Room.all.map(room => room.name)
 }
+
+// Many claims rely on this, so each wall and each ladder is tried from both sides.
+test room_at {
+  downstairs(320)        => :kitchen
+  downstairs(321)        => :hall
+  downstairs(959)        => :hall
+  downstairs(960)        => :parlor
+  downstairs(1280) + 120 => :parlor
+  downstairs(1280) + 121 => :bedchamber
+  upstairs(960)          => :bedchamber
+  upstairs(959)          => :gallery
+  upstairs(321)          => :gallery
+  upstairs(320)          => :loft
+  upstairs(0) + 119      => :loft
+  upstairs(0) + 120      => :kitchen
+}

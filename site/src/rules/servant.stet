@@ -164,6 +164,15 @@ fn Servant.pick_slight(edit self, room: Room? = none) -> Slight? {
   fresh[@dice.below(fresh.size)]
 }
 
+// Returns the servant as they are once they've taken in a clue.
+pub fn Servant.having_learned(self, lead: Lead) -> Servant {
+  proved require not @suspicion.knows(lead.clue)
+
+  var next = self
+  next.learn(lead)
+  next
+}
+
 // Word of a ploy makes them drop their work and come to look, unless it's enough to guess by.
 pub fn Servant.learn(edit self, lead: Lead) {
   proved require not @suspicion.knows(lead.clue)
