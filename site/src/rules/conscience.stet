@@ -34,6 +34,12 @@ pub fn Conscience.commit(edit self, slight: Slight, now: Tick) {
 
 // The worst slight that they haven't made amends for.
 pub fn Conscience.worst(self) -> Slight? {
+  claim match result {
+    none => every misdeed in @misdeeds { misdeed.amended_at is not none }
+    some(slight) => (any misdeed in @misdeeds { misdeed.slight == slight and misdeed.stands() })
+      and (every other in @misdeeds { not other.stands() or other.slight.points <= slight.points })
+  }
+
   worst = try @misdeeds.filter(misdeed => misdeed.stands()).max_by(misdeed => misdeed.slight.points)
   worst.slight
 }

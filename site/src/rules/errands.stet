@@ -29,6 +29,9 @@ pub table length_of(errand: Errand) -> u8 {
 
 // Returns none for something that's done on the spot.
 pub fn place_of(errand: Errand, who: Who) -> Place? {
+  claim (result is none) == (proper_room(errand, who) is none)
+  claim if result is some(place) { proper_room(errand, who) == inn.room_at(place) }
+
   match errand {
     :chore(chore) => chore.room.place((chore.along + elbow_room(who)).clamp(0, inn.floor_length))
     :slight(slight) | :amends(slight) => spot_in(slight.room, who)
@@ -36,6 +39,19 @@ pub fn place_of(errand: Errand, who: Who) -> Place? {
     :grovel => spot_in(:hall, who)
     :fetch_gift => spot_in(who.haunt, who)
     :realize => none
+  }
+}
+
+// Amends are made where the slight was done, so a sock comes out of the pot in the kitchen.
+pub spec fn proper_room(errand: Errand, who: Who) -> Room? {
+  match errand {
+    :chore(chore) => chore.room
+    :slight(slight) => slight.room
+    :stare(room) => room
+    :realize => none
+    :fetch_gift => who.haunt
+    :amends(slight) => slight.room
+    :grovel => Room.hall
   }
 }
 
@@ -68,10 +84,4 @@ table elbow_room(who: Who) -> Int {
   :potboy    => 40
   :minstrel  => -42
   :maid      => 26
-}
-
-claim every who: Who {
-  every chore: Chore {
-    place_of(:chore(chore), who) is some(place) and inn.room_at(place) == chore.room
-  }
 }

@@ -34,6 +34,12 @@ pub type Evening {
   claim every servant in @staff {
     every lead in servant.suspicion.leads { was_known_to_teller(lead, @staff) }
   }
+  // Nothing is dated in the future, and a slight comes before its amends.
+  claim every servant in @staff {
+    every misdeed in servant.conscience.misdeeds {
+      misdeed.at <= @now and (if misdeed.amended_at is some(at) { misdeed.at < at <= @now })
+    }
+  }
 
 spec fn was_known_to_teller(lead: Lead, staff: [Servant]) -> Bool {
   :told(who) = lead.source else return true

@@ -30,13 +30,23 @@ pub type Servant {
   // Whoever has guessed is contrite from that moment on, and nobody else ever is.
   claim @errand.is_contrite() == (@suspicion.leads.size >= @who.wits)
   claim @errand.is_contrite() or (every misdeed in @conscience.misdeeds { misdeed.stands() })
-  // It takes a clue to make anybody curious.
-  claim if @is_curious or @errand is :stare(_) { not @suspicion.leads.is_empty() }
+  // It takes word of a ploy to make anybody curious.
+  claim if @is_curious or @errand is :stare(_) { @suspicion.leads.any(lead => lead.clue.is_ploy) }
+  // Nobody does anything in the wrong room, where they might count as a witness.
+  claim if @stage is :at_it(_) and errands.proper_room(@errand, @who) is some(room) {
+    inn.room_at(@place) == room
+  }
   // A slight is on their conscience once they've begun it, in its proper room, and not before.
   claim if @errand is :slight(slight) {
     slight.owner == @who
       and @conscience.has(slight) == (@stage is :at_it(_))
       and (@stage is :on_the_way or inn.room_at(@place) == slight.room)
+  }
+  // They apologize only for something that they did, and it stands until they begin.
+  claim if @errand is :amends(slight) {
+    any misdeed in @conscience.misdeeds {
+      misdeed.slight == slight and misdeed.stands() == (@stage is :on_the_way)
+    }
   }
 
 pub fn Servant.new(who: Who, seed: Int) -> Servant {
@@ -73,6 +83,14 @@ pub fn Servant.insult(self) -> Slight? {
 pub fn Servant.carried_on(self, now: Tick) -> Servant {
   claim result.who == @who and result.suspicion == @suspicion
   claim is_true_record(self, result, now)
+
+  // Whatever is written on their conscience is written in the room where that slight belongs.
+  claim every misdeed in result.conscience.misdeeds {
+    @conscience.misdeeds.has(misdeed) or inn.room_at(result.place) == misdeed.slight.room
+  }
+
+  // A guess is the end of their rudeness.
+  claim if @has_guessed() { result.conscience.misdeeds.size == @conscience.misdeeds.size }
 
   var next = self
   match @stage {
@@ -191,7 +209,7 @@ pub fn Servant.learn(edit self, lead: Lead) {
 }
 
 fn Servant.come_to_look(edit self) {
-  proved require not @has_guessed() and not @suspicion.leads.is_empty()
+  proved require not @has_guessed() and @suspicion.leads.any(lead => lead.clue.is_ploy)
 
   // Somebody who is already staring starts their stare again.
   if @errand is :stare(_) {

@@ -60,3 +60,11 @@ test "an accident that isn't enough to guess by leaves the routine as it was" (
   servant.learn(Lead { clue: :ring, source: :noticed, at: 0 })
   expect after(servant, 400).conscience == after(Servant(who, seed), 400).conscience
 }
+
+test "the cook fishes the sock out of the pot in the kitchen, out of the King's sight" {
+  rude = after(Servant(:cook, 3), 720)
+  expect rude.conscience.has(:sock)
+  var cook = with_clues(rude, Who.cook.wits)
+  while cook.errand != :amends(:sock) or cook.stage is :on_the_way { cook = cook.carried_on(721) }
+  expect cook.room() == :kitchen and not cook.sees_king()
+}
