@@ -40,6 +40,14 @@ pub type Evening {
       misdeed.at <= @now and (if misdeed.amended_at is some(at) { misdeed.at < at <= @now })
     }
   }
+  // Once it's over, nothing changes it. Until then, only the passing of time changes the staff.
+  claim every method {
+    if old @is_over() { identical(self, old self) }
+  }
+  claim every method except [tick] { @now == old @now and identical(@staff, old @staff) }
+  claim every method except [try_ploy] { @slips == old @slips }
+  claim every method except [throw_off_cloak] { @is_revealed == old @is_revealed }
+  claim every method { @number == old @number }
 
 spec fn was_known_to_teller(lead: Lead, staff: [Servant]) -> Bool {
   :told(who) = lead.source else return true
@@ -72,7 +80,11 @@ fn accidents_of(number: EveningNumber) -> List<Slip> {
   slips
 }
 
-pub fn Evening.is_over(self) -> Bool { @is_revealed or @now == clock.midnight }
+pub fn Evening.is_over(self) -> Bool {
+  claim result == (@is_revealed or @now >= clock.midnight)
+
+  @is_revealed or @now == clock.midnight
+}
 
 pub fn Evening.tick(edit self) {
   // Once it's over, the scene is frozen.
@@ -129,6 +141,11 @@ pub fn Evening.has_happened(self, slight: Slight) -> Bool {
 pub fn Evening.has_tried(self, ploy: Clue) -> Bool { @slips.any(slip => slip.clue == ploy) }
 
 pub fn Evening.can_try(self, ploy: Clue) -> Bool {
+  // Each ploy works once, and an accident can't be staged.
+  claim if result {
+    ploy.is_ploy and (every slip in @slips { slip.clue != ploy })
+  }
+
   is_resting = @slips.any(slip => slip.clue.is_ploy and @now < slip.at + ploy_rest)
   ploy.is_ploy and not @is_over() and not @has_tried(ploy) and not is_resting
 }

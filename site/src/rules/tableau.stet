@@ -23,12 +23,17 @@ pub data Caption {
 
 // What a servant is worth as a witness. Nobody can be caught at an insult behind the King's back.
 pub fn worth_of(servant: Servant) -> Int {
+  claim result == worth_as_witness(servant)
+
   can_be_caught = servant.sees_king() and servant.insult() is not none
   servant.conscience.guilt() + (if can_be_caught { mid_insult_bonus } else { 0 })
 }
 
 // What throwing off the cloak would score now.
 pub fn stakes(evening: Evening) -> Int {
+  claim result
+    == evening.staff.sum(servant => if is_in_view(servant) { worth_as_witness(servant) } else { 0 })
+
   evening.staff.sum(servant => if servant.sees_king() { worth_of(servant) } else { 0 })
 }
 
@@ -37,11 +42,11 @@ pub fn captions(evening: Evening) -> List<Caption> {
   claim every i, caption in result {
     servant = evening.staff[i]
     caption.who == servant.who
-      and caption.room == servant.room()
-      and caption.saw_crown == (evening.is_revealed and servant.sees_king())
+      and caption.room == inn.room_at(servant.place)
+      and caption.saw_crown == (evening.is_revealed and is_in_view(servant))
       and caption.misdeeds == servant.conscience.misdeeds
       and caption.points == owed_by(servant, evening)
-      and caption.caught_at == (if caption.saw_crown { servant.insult() } else { none })
+      and caption.caught_at == (if caption.saw_crown { slight_in_hand(servant) } else { none })
   }
 
   // Nobody is blamed for another's slight, or caught at something that their caption doesn't list.
@@ -84,14 +89,27 @@ fn caption_of(servant: Servant, saw_crown: Bool) -> Caption {
 pub fn score(evening: Evening) -> Int {
   claim result == captions(evening).sum(caption => caption.points)
   claim result == evening.staff.sum(servant => owed_by(servant, evening))
+  claim result >= 0
 
   if evening.is_revealed { stakes(evening) } else { 0 }
 }
 
-// A witness pays once for each slight of theirs that stands, and once for being caught at one.
 spec fn owed_by(servant: Servant, evening: Evening) -> Int {
-  if not evening.is_revealed or servant.room() is not :hall | :gallery { return 0 }
-  is_mid_insult = servant.errand is :slight(_) and servant.stage is :at_it(_)
+  if evening.is_revealed and is_in_view(servant) { worth_as_witness(servant) } else { 0 }
+}
+
+// A witness pays once for each slight of theirs that stands, and once for being caught at one. The
+// bonus is README.md's figure, and not the code's.
+spec fn worth_as_witness(servant: Servant) -> Int {
   Slight.all.sum(slight => conscience.owed_for(slight, servant.conscience.misdeeds))
-    + (if is_mid_insult { mid_insult_bonus } else { 0 })
+    + (if is_in_view(servant) and slight_in_hand(servant) is not none { 25 } else { 0 })
+}
+
+spec fn is_in_view(servant: Servant) -> Bool { inn.room_at(servant.place) is :hall | :gallery }
+
+spec fn slight_in_hand(servant: Servant) -> Slight? {
+  match (servant.errand, servant.stage) {
+    (:slight(slight), :at_it(_)) => slight
+    else => none
+  }
 }

@@ -1,6 +1,5 @@
 // The frozen tableau in its frame, with a caption for everyone.
 import browser
-import ../art/layout
 import ../art/scene { Scene }
 import ../game
 import ../rules/evening { Evening, EveningNumber }
@@ -8,6 +7,7 @@ import ../rules/tableau { Caption }
 import ../words/verdict
 import ./caption { CaptionCard }
 import ./chart { Hindsight }
+import ./columns { in_two_columns }
 
 pub view Ending(evening: Evening) {
   (left, right) = in_two_columns(evening)
@@ -85,14 +85,4 @@ view Column(captions: List<Caption>, is_revealed: Bool) {
       <CaptionCard caption={caption} is_revealed={is_revealed}/>
     }
   </div>
-}
-
-// Witnesses come first, in the order that they stand in, and the rest even up the columns.
-fn in_two_columns(evening: Evening) -> (List<Caption>, List<Caption>) {
-  captions = tableau.captions(evening)
-    .sorted_by(caption => layout.point_of(evening.staff[Int(caption.who)].place).x)
-  witnesses = captions.filter(caption => caption.saw_crown)
-  absent = captions.filter(caption => not caption.saw_crown)
-  (half, rest) = (witnesses.size.ceil_div(2), absent.size / 2)
-  (witnesses[..half] + absent[..rest], witnesses[half..] + absent[rest..])
 }
