@@ -2,21 +2,19 @@
 import router
 import ./rules/clock
 import ./rules/clues { Clue }
-import ./rules/evening { Evening, EveningNumber }
+import ./rules/evening { EveningNumber }
+import ./rules/sitting { Sitting }
 import ./rules/tableau
 import ./saved
 
-const settling_time = 4
-
-pub var evening = Evening(asked_for() else any_number())
-pub var has_begun = false
-pub var is_paused = false
+var sitting = Sitting(asked_for() else any_number())
 pub var is_new_best = false
 
-pub live is_under_way = @has_begun and not @evening.is_over()
-
-// The second half of a double click on the way in mustn't end the evening, or waste a ploy.
-pub live is_seated = @is_under_way and @evening.now >= settling_time
+pub live evening = @sitting.evening
+pub live has_begun = @sitting.has_begun
+pub live is_paused = @sitting.is_paused
+pub live is_under_way = @sitting.is_under_way()
+pub live is_seated = @sitting.is_seated()
 
 // A link such as ?evening=12 picks the evening.
 fn asked_for() -> EveningNumber? { EveningNumber.of(try (try router.query("evening")).to_int()) }
@@ -24,32 +22,21 @@ fn asked_for() -> EveningNumber? { EveningNumber.of(try (try router.query("eveni
 fn any_number() -> EveningNumber { 1 + Random.below(9999) }
 
 pub fn begin(number: EveningNumber) {
-  @evening = Evening(number)
-  @has_begun = true
+  @sitting.begin(number)
   @is_new_best = false
-  @is_paused = false
 }
 
 pub fn begin_another() { begin(any_number()) }
 
-pub fn pause() {
-  if @is_under_way { @is_paused = true }
-}
+pub fn pause() { @sitting.set_paused(true) }
 
-pub fn toggle_pause() {
-  if @is_under_way { @is_paused = not @is_paused }
-}
+pub fn toggle_pause() { @sitting.set_paused(not @is_paused) }
 
-// A ploy takes time to work, so it ends a pause.
-pub fn try_ploy(ploy: Clue) {
-  if not @is_seated or not @evening.can_try(ploy) { return }
-  @evening.try_ploy(ploy)
-  @is_paused = false
-}
+pub fn try_ploy(ploy: Clue) { @sitting.try_ploy(ploy) }
 
 pub fn throw_off_cloak() {
   if not @is_seated { return }
-  @evening.throw_off_cloak()
+  @sitting.throw_off_cloak()
   score = tableau.score(@evening)
   @is_new_best = score > saved.best_score
   saved.record_score(score)
@@ -60,7 +47,7 @@ task keep_time {
 
   loop {
     await sleep(clock.tick_length)
-    @evening.tick()
+    @sitting.tick()
   }
 }
 

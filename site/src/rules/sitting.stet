@@ -1,0 +1,110 @@
+// The player's sitting at the game: the evening in hand, and whether its clock is running.
+import ./clues { Clue }
+import ./evening { Evening, EveningNumber }
+
+// The second half of a double click on the way in mustn't end the evening, or waste a ploy.
+const settling_time = 4
+
+pub type Sitting {
+  pub readonly evening: Evening,
+  pub readonly has_begun: Bool = false,
+  pub readonly is_paused: Bool = false,
+}
+  // Nothing happens before the player sits down.
+  claim @has_begun or (@evening.now == 0 and not @evening.is_revealed and not @is_paused)
+  // An evening is only ever played on, or swapped for a fresh one when none is under way.
+  claim every method {
+    is_one_move(old @evening, @evening)
+      or (not old @is_under_way() and identical(@evening, Evening(@evening.number)))
+  }
+  // Until the player asks for another evening, the tableau stays as it is.
+  claim every method except [begin] {
+    if old @evening.is_over() { identical(self, old self) }
+  }
+  // Nobody can leave an evening that's under way by getting up again.
+  claim every method {
+    if old @has_begun { @has_begun }
+  }
+  // Only the clock moves an evening on, and never during a pause.
+  claim every method except [begin, tick] { @evening.now == old @evening.now }
+  claim every method except [begin] {
+    if old @is_paused { @evening.now == old @evening.now }
+  }
+
+spec fn is_one_move(before: Evening, after: Evening) -> Bool {
+  identical(after, before)
+    or identical(after, ticked(before))
+    or identical(after, revealed(before))
+    or (any ploy: Clue { identical(after, with_ploy(before, ploy)) })
+}
+
+// A claim can't make a call that edits, so these three return the evening after each kind of move.
+fn ticked(take evening: Evening) -> Evening {
+  evening.tick()
+  evening
+}
+
+fn revealed(take evening: Evening) -> Evening {
+  evening.throw_off_cloak()
+  evening
+}
+
+fn with_ploy(take evening: Evening, ploy: Clue) -> Evening {
+  evening.try_ploy(ploy)
+  evening
+}
+
+pub fn Sitting.new(number: EveningNumber) -> Sitting {
+  claim not result.has_begun and identical(result.evening, Evening(number))
+
+  Sitting { evening: Evening(number) }
+}
+
+pub fn Sitting.is_under_way(self) -> Bool { @has_begun and not @evening.is_over() }
+
+pub fn Sitting.is_seated(self) -> Bool { @is_under_way() and @evening.now >= settling_time }
+
+pub fn Sitting.begin(edit self, number: EveningNumber) {
+  claim if old @is_under_way() {
+    identical(self, old self)
+  } else {
+    @has_begun and not @is_paused and identical(@evening, Evening(number))
+  }
+
+  if @is_under_way() { return }
+  @evening = Evening(number)
+  @has_begun = true
+  @is_paused = false
+}
+
+pub fn Sitting.set_paused(edit self, is_paused: Bool) {
+  claim identical(@evening, old @evening)
+  claim if @is_under_way() { @is_paused == is_paused }
+
+  if @is_under_way() { @is_paused = is_paused }
+}
+
+pub fn Sitting.tick(edit self) {
+  claim if old @is_under_way() and not old @is_paused { @evening.now == old @evening.now + 1 }
+
+  if @is_under_way() and not @is_paused { @evening.tick() }
+}
+
+// A ploy takes time to work, so it ends a pause.
+pub fn Sitting.try_ploy(edit self, ploy: Clue) {
+  claim if old @is_seated() and old @evening.can_try(ploy) {
+    identical(@evening, with_ploy(old @evening, ploy)) and not @is_paused
+  } else {
+    identical(self, old self)
+  }
+
+  if not @is_seated() or not @evening.can_try(ploy) { return }
+  @evening.try_ploy(ploy)
+  @is_paused = false
+}
+
+pub fn Sitting.throw_off_cloak(edit self) {
+  claim @evening.is_revealed == (old @evening.is_revealed or old @is_seated())
+
+  if @is_seated() { @evening.throw_off_cloak() }
+}
