@@ -3,12 +3,36 @@ import widgets/dialog
 import widgets/shortcuts { Command }
 import ./art/scene { Scene }
 import ./game
+import ./rules/memory { Saved }
+import ./rules/sitting { Sitting }
+import ./saved
 import ./sound { Accompaniment }
 import ./ui/controls { Controls, Ploy }
 import ./ui/ending { Ending }
 import ./ui/ledger { Ledger, Ticker }
 import ./ui/top_bar { TopBar }
 import ./ui/welcome { HowToPlay, Welcome }
+
+// These cover every handler and task of the page, even one that's added later. The evening can
+// change only through a Sitting's methods, since the page makes just one Sitting.
+claim never uses Sitting.new except [game.sitting]
+
+// Only the clock lets time pass, and only the player's keys and buttons make a move.
+claim never uses Sitting.tick except [game.keep_time]
+claim never uses Sitting.try_ploy except [obey, controls.PloyButton]
+claim never uses Sitting.throw_off_cloak except [obey, controls.RevealButton]
+claim never uses Sitting.begin except [Welcome, ending.Again]
+
+// What's saved changes only through Saved's methods, and is never started afresh.
+claim never uses Storage.set except [saved.record_score, saved.toggle_sound]
+claim never uses Saved.new except [saved.slot]
+
+// The only score that's ever recorded is that of the evening in which the cloak has just come off.
+claim never uses Saved.record except [saved.record_score]
+
+claim before saved.record_score(played) {
+  any Sitting.throw_off_cloak(sitting) returned _ { identical(played, sitting.evening) }
+}
 
 type Shortcut = unmask | ploy(Ploy) | pause
 
@@ -18,6 +42,14 @@ fn commands() -> List<Command<Shortcut>> {
     + [Command { id: Shortcut.pause, label: "Pause or resume", keys: "p" }]
 }
 
+fn obey(shortcut: Shortcut) {
+  match shortcut {
+    :unmask => game.throw_off_cloak()
+    :ploy(ploy) => game.try_ploy(ploy.clue)
+    :pause => game.toggle_pause()
+  }
+}
+
 view Page() {
   var keys = shortcuts.Listener()
   var shows_help = false
@@ -25,12 +57,7 @@ view Page() {
   fn press(event: KeyEvent) {
     if not game.is_under_way { return }
     shortcut = @keys.press(event, commands()) else return
-    if event.repeat { return }
-    match shortcut {
-      :unmask => game.throw_off_cloak()
-      :ploy(ploy) => game.try_ploy(ploy.clue)
-      :pause => game.toggle_pause()
-    }
+    if not event.repeat { obey(shortcut) }
   }
 
   <main

@@ -161,3 +161,17 @@ test "a ploy ends a pause, unless it has been used" {
   tab.press("1")
   expect tab.is_visible("Paused. Carry on")
 }
+
+test "no key makes a move, or starts the clock, while the rules are open" {
+  tab = sit_down(3)
+  wait(2.05s)
+  tab.click("How to play")
+  for key in ["1", "p"] {
+    tab.press(key)
+    wait(1s)
+  }
+
+  tab.press("space")
+  expect tab.texts(css("#time")) == ["7:05"] and tab.is_visible("Paused. Carry on")
+  expect not tab.is_disabled("Order soup")
+}

@@ -39,7 +39,7 @@ pub fn throw_off_cloak() {
   @sitting.throw_off_cloak()
   score = tableau.score(@evening)
   @is_new_best = score > saved.best_score
-  saved.record_score(score)
+  saved.record_score(@evening)
 }
 
 task keep_time {

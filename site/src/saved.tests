@@ -42,3 +42,31 @@ test "turning the sound off is remembered, and leaves Space to the game" {
   tab.reload()
   expect tab.is_visible("Turn sound on")
 }
+
+test "a best score that an earlier version saved is kept when the sound is switched" {
+  tab = open_tab("/")
+  tab.store(:local, "king-orders-soup", `{"best_score":310}`)
+  tab.reload()
+  tab.click("Turn sound off")
+  tab.reload()
+  expect tab.texts(css("#best")) == ["Best: 310"] and tab.is_visible("Turn sound on")
+}
+
+test "of two tabs that play at once, the better score is kept, whichever ends first" {
+  set_time_limit(120s)
+  better = sit_down(3)
+  worse = sit_down(3)
+  wait(64.05s)
+  better.press("2")
+  wait(8s)
+  is_better_first = each(true, false)
+  if is_better_first { better.press("space") }
+  worse.press("space")
+  if not is_better_first { better.press("space") }
+
+  expect worse.texts(css("#standing"))
+    == [if is_better_first { "points" } else { "your best yet!" }]
+  expect better.texts(css("#standing")) == ["your best yet!"]
+  worse.reload()
+  expect worse.texts(css("#best")) == ["Best: 485"] and better.texts(css("#best")) == ["Best: 485"]
+}
