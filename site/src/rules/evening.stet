@@ -141,10 +141,10 @@ pub fn Evening.has_happened(self, slight: Slight) -> Bool {
 pub fn Evening.has_tried(self, ploy: Clue) -> Bool { @slips.any(slip => slip.clue == ploy) }
 
 pub fn Evening.can_try(self, ploy: Clue) -> Bool {
-  // Each ploy works once, and an accident can't be staged.
-  claim if result {
-    ploy.is_ploy and (every slip in @slips { slip.clue != ploy })
-  }
+  // Each ploy works once, after a rest from the others, and an accident can't be staged.
+  spec is_fresh = every slip in @slips { slip.clue != ploy }
+  spec is_rested = every slip in @slips { not slip.clue.is_ploy or @now - slip.at >= ploy_rest }
+  claim result == (ploy.is_ploy and not @is_over() and is_fresh and is_rested)
 
   is_resting = @slips.any(slip => slip.clue.is_ploy and @now < slip.at + ploy_rest)
   ploy.is_ploy and not @is_over() and not @has_tried(ploy) and not is_resting
