@@ -1,37 +1,18 @@
 import ./clues { Clue }
 import ./evening { EveningNumber }
 import ./helpers { run_to }
-import ./inn
-
-// An onlooker writes down what they see each person begin, and never looks at a conscience.
-data Onlooker { deeds: List<(Who, Misdeed)> = [] }
-
-fn Onlooker.watch(edit self, evening: Evening) {
-  for servant in evening.staff {
-    if servant.stage is :on_the_way { continue }
-    match servant.errand {
-      :slight(slight) => {
-        if @deeds.any(((_, deed)) => deed.slight == slight) { continue }
-        @deeds.push((servant.who, Misdeed { slight, at: evening.now }))
-      }
-      :amends(slight) => for edit seen in @deeds {
-        if seen.1.slight == slight and seen.1.amended_at is none { seen.1.amended_at = evening.now }
-      }
-      else => {}
-    }
-  }
-}
+import ./onlooker { Onlooker }
 
 test "the captions and the score agree with an onlooker's notes" (
   number: EveningNumber,
   ploys: List<(u8, Clue)>,
   last_wait: u8,
 ) {
-  var evening = Evening(number), onlooker = Onlooker {}
+  var evening = Evening(number), notes = Onlooker {}
   for (wait, ploy) in ploys[..min(ploys.size, 3)] + [(last_wait, Clue.ring)] {
     for _ in 0..Int(wait) + 40 {
       evening.tick()
-      onlooker.watch(evening)
+      notes.watch(evening)
     }
 
     evening.try_ploy(ploy)
@@ -40,11 +21,8 @@ test "the captions and the score agree with an onlooker's notes" (
   evening.throw_off_cloak()
   var total = 0
   for i, caption in captions(evening) {
-    deeds = onlooker.deeds.filter(((who, _)) => who == caption.who).map(((_, deed)) => deed)
-    expect caption.misdeeds == deeds
-    if not 320 < inn.position_of(evening.staff[i].place).along < 960 { continue }
-    total += deeds.filter(deed => deed.amended_at is none).sum(deed => deed.slight.points)
-    if evening.staff[i].insult() is not none { total += 25 }
+    expect caption.misdeeds == notes.deeds_of(caption.who)
+    if onlooker.is_in_view(evening.staff[i]) { total += notes.worth_of(evening.staff[i]) }
   }
 
   expect score(evening) == total

@@ -1,0 +1,176 @@
+// Plays whole evenings on the page, and compares all that it then says with an onlooker's notes.
+import test_tabs { BrowserTab, css, wait }
+import ../playing { sit_down }
+import ../rules/cast { Who }
+import ../rules/clues { Clue }
+import ../rules/evening { Evening, EveningNumber }
+import ../rules/onlooker { Onlooker, is_caught, is_in_view }
+import ../rules/servant { Servant }
+import ../rules/slights { Slight }
+
+table Move | clue: Clue | key: Str {
+  soup     | :soup      | "1"
+  anthem   | :anthem    | "2"
+  coin     | :coin      | "3"
+}
+
+// Each ploy is tried at its tick, and Space is pressed at the last.
+data Play { number: EveningNumber, ploys: List<(Int, Move)> = [], ends_at: Int }
+
+const plays: List<Play> = [
+  Play { number: 1, ploys: [(4, :soup)], ends_at: 4 },
+  Play { number: 2, ends_at: 880 },
+  Play { number: 19, ends_at: 760 },
+  Play { number: 22, ploys: [(100, :soup), (400, :coin), (700, :anthem)], ends_at: 880 },
+  Play { number: 26, ends_at: 880 },
+  Play { number: 37, ends_at: 760 },
+  Play { number: 9999, ploys: [(500, :coin), (540, :soup), (580, :anthem)], ends_at: 1200 },
+]
+
+// Returns the evening as it stands just before Space is pressed.
+fn watched(play: Play) -> (Evening, Onlooker) {
+  var evening = Evening(play.number), notes = Onlooker {}
+  loop {
+    for (at, move) in play.ploys {
+      if at == evening.now { evening.try_ploy(move.clue) }
+    }
+
+    if evening.now == play.ends_at { return (evening, notes) }
+    evening.tick()
+    notes.watch(evening)
+  }
+}
+
+fn play_and_read_back(play: Play) {
+  tab = sit_down(play.number)
+  wait(50ms)
+  var now = 0
+  for (at, move) in play.ploys {
+    wait(100ms * (at - now))
+    tab.press(move.key)
+    now = at
+  }
+
+  wait(100ms * (play.ends_at - now))
+  (evening, notes) = watched(play)
+  is_in_time = play.ends_at < 1200
+  witnesses = evening.staff.filter(servant => is_in_time and is_in_view(servant))
+  total = witnesses.sum(servant => notes.worth_of(servant))
+  if is_in_time {
+    expect tab.texts(css("#stakes")) == ["{total}"]
+    expect tab.texts(css(".ledger .worth"))
+      == evening.staff.map(servant => "{notes.worth_of(servant)}")
+    for move in Move.all {
+      expect tab.texts(css("#forecast-{move.name}")) == [forecast(evening, move)]
+    }
+  }
+
+  tab.press("space")
+  expect tab.texts(css("#score")) == ["{total}"]
+  expect tab.texts(css("#summary")) == [summary(witnesses, play.ends_at)]
+  expect tab.count(css("article")) == 7 and tab.count(css("article.witness")) == witnesses.size
+  for servant in evening.staff { read_caption(tab, servant, notes, is_in_time) }
+
+  tab.reload()
+  expect tab.texts(css("#best")) == if total > 0 { ["Best: {total}"] } else { [] }
+}
+
+fn read_caption(tab: BrowserTab, servant: Servant, notes: Onlooker, is_revealed: Bool) {
+  who = servant.who
+  card = "#caption-{who.name}"
+  is_witness = is_revealed and is_in_view(servant)
+  refuge = if is_revealed and not is_witness { ", safe in the {servant.room().name}" } else { "" }
+  expect tab.texts(css("{card} h3")) == [who.title]
+  expect tab.texts(css("{card} small")) == ["the {who.job}{refuge}"]
+  expect tab.texts(css("{card} .points"))
+    == ["{if is_witness { notes.worth_of(servant) } else { 0 }}"]
+
+  deeds = notes.deeds_of(who)
+  var lines = deeds.map(deed => line_for(deed, is_witness))
+  if is_witness and is_caught(servant) { lines.push("Caught mid-insult! 25") }
+  expect tab.texts(css("{card} li")) == lines
+  expect tab.count(css("{card} s")) == deeds.count(deed => deed.amended_at is not none)
+  expect tab.texts(css("{card} p")) == remarks(servant, deeds)
+}
+
+fn line_for(deed: Misdeed, is_witness: Bool) -> Text {
+  start = "{time_of_day(deed.at)} {misdeeds.charge(deed.slight)}"
+  if deed.amended_at is some(at) { return "{start} made amends at {time_of_day(at)}" }
+  if is_witness { "{start} {deed.slight.points}" } else { start }
+}
+
+fn remarks(servant: Servant, deeds: [Misdeed]) -> List<Text> {
+  var found = List<Text>(), reasons = List<Text>()
+  if deeds.is_empty() { found.push("Had done nothing wrong. Yet.") }
+  for lead in servant.suspicion.leads {
+    credit = if lead.source is :told(teller) { " (told by {teller.title})" } else { "" }
+    reasons.push("{news.clue_name(lead.clue)}{credit}")
+    if reasons.size == servant.who.wits {
+      found.push("Guessed at {time_of_day(lead.at)}, from {reasons.join(", ")}.")
+    }
+  }
+
+  found
+}
+
+fn summary(witnesses: [Servant], at: Int) -> Text {
+  if at == 1200 {
+    return "Midnight struck with the cloak still on, and nobody ever saw the crown."
+  }
+
+  caught = witnesses.count(is_caught)
+  ending = match (witnesses.size, caught) {
+    (0, _) => ", and not one of the staff was there to see it"
+    (seen, 0) => " before {seen} of the 7 staff"
+    (seen, _) => " before {seen} of the 7 staff, {caught} of them mid-insult"
+  }
+
+  "At {time_of_day(at)} the cloak came off{ending}."
+}
+
+// A button's forecast should be what would happen if its clue reached everybody in range.
+fn forecast(evening: Evening, move: Move) -> Text {
+  if evening.slips.any(slip => slip.clue == move.clue) { return "Used" }
+  (reach, rooms) = match move {
+    :soup => ("kitchen", "hall kitchen")
+    :anthem => ("upstairs", "hall loft gallery bedchamber")
+    :coin => ("parlor", "hall parlor")
+  }
+
+  needed = evening.staff
+    .filter(servant => rooms.contains(servant.room().name))
+    .map(servant => servant.who.wits - servant.suspicion.leads.size)
+  guessers = needed.count(clues => clues == 1)
+  warning = if guessers > 0 { " {guessers} would guess!" } else { "" }
+  "{needed.count(clues => clues > 0)} would hear, in hall and {reach}{warning}"
+}
+
+test "the page tells the truth about each of the chosen evenings" with test_tabs {
+  set_time_limit(120s)
+  play_and_read_back(each(plays))
+}
+
+test "the page tells the truth about any evening" (
+  number: EveningNumber,
+  move: Move,
+  waits: (u8, u8),
+) with test_tabs {
+  at = 4 + Int(waits.0)
+  play_and_read_back(Play { number, ploys: [(at, move)], ends_at: at + waits.1 })
+}
+
+// If the staff are retuned and this fails, choose other evenings.
+test "the chosen evenings show every slight and clue, and everybody in every part" {
+  ends = plays.filter(play => play.ends_at < 1200).map(play => watched(play).0)
+  staff = ends.flat_map(evening => evening.staff)
+  guessers = staff.filter(servant => servant.has_guessed())
+  evidence = guessers.flat_map(servant => servant.suspicion.leads[..servant.who.wits])
+  expect Slight.all.all(slight => ends.any(evening => evening.has_happened(slight)))
+  expect Clue.all.all(clue => evidence.any(lead => lead.clue == clue))
+  for who in Who.all {
+    theirs = staff.filter(servant => servant.who == who)
+    expect theirs.any(is_caught) and not theirs.all(is_in_view)
+    expect theirs.any(servant => servant.conscience.misdeeds.any(deed => not deed.stands()))
+    expect evidence.any(lead => lead.source == :told(who))
+  }
+}
