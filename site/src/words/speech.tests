@@ -31,3 +31,24 @@ test "the first rumor of the evening is whispered by the one who passes it on" {
     return
   }
 }
+
+test "an apology is for the slight in hand, and a whisper is of a clue that the speaker knows" (
+  number: EveningNumber,
+) {
+  var evening = Evening(number)
+  evening.try_ploy(:anthem)
+  while not evening.is_over() {
+    evening.tick()
+    for servant in evening.staff {
+      speech = speech_of(servant, evening)
+      match (servant.errand, servant.stage) {
+        (:amends(slight), :at_it(_)) => expect speech
+          == Speech { tone: :contrite, text: misdeeds.apology(slight) }
+        (:realize, :at_it(_)) => expect speech?.text == chatter.realization(servant.who)
+        else => if speech is some(said) and said.tone is :hushed | :contrite {
+          expect servant.suspicion.leads.any(lead => chatter.rumor(lead.clue) == said.text)
+        }
+      }
+    }
+  }
+}
