@@ -39,29 +39,65 @@ such as `?evening=3` always gives the same evening. The browser keeps your best 
 
 ## The rules that it keeps
 
-These are proved, for every evening and whatever the player does.
+### Proved
+
+These hold for every evening, whatever the player does.
 
 - **Each slight belongs to one person, and scores at most once, only if they see the reveal.** A slight
   is only ever recorded against its owner, and only once. A person's points are exactly their
-  slights that still stand plus any bonus if they're in the hall or the gallery at the reveal, and
-  nothing otherwise. The score is the sum of the captions' points.
+  slights that still stand, plus 25 if they're mid-insult, if they're in the hall or the gallery at
+  the reveal, and nothing otherwise. The score is the sum of the captions' points, and is what was at
+  stake at that moment.
 - **Staff change their behavior only because of clues.** At each tick, a person either does exactly what
-  they'd have done with nobody else in the inn, or learns one new clue. That clue is one that the
-  King is giving within their range, or one known to the teller, who is in the same room. A ploy does
-  nothing but give a clue. A person is contrite exactly when they know enough clues to guess, and
-  nobody else makes amends.
+  they'd have done with nobody else in the inn, or learns one new clue and reacts to that alone. That
+  clue is one that the King is giving within the range stated above, or one that the teller, who is
+  in the same room, knew first. Whoever is in range of a new clue notices one, and nobody knows a clue
+  that the King hasn't given. A ploy does nothing but give a clue. Only somebody who knows of a ploy
+  comes to stare. A person is contrite exactly when they know enough clues to guess, and then commits
+  no more slights. Nobody else makes amends.
 - **The captions list only what happened.** Everyone starts with a clean record. It gains a slight or
-  amends only at the tick when they begin it, and a caption's list is that record. A guess is put down
-  only to clues that the person learned.
-- **The tableau is frozen.** After the reveal or midnight, a tick changes nothing.
+  amends only at the tick when they begin it, and a caption's list is that record. Both are done in the
+  slight's own room, and amends come after the slight. A guess is put down only to clues that the
+  person learned. The tableau's two columns hold each caption once.
+- **The tableau is frozen.** After the reveal or midnight, no tick or move changes that evening.
+- **The page plays fair.** No time passes before the player sits down or during a pause, and an evening
+  that's under way can't be swapped for another. Among all the page's handlers and tasks, only the
+  clock's task ticks, and only the shortcuts and the move's own button try a ploy or throw off the
+  cloak. Only the welcome and the ending begin an evening.
+- **The best score is earned.** Recording an evening keeps the higher of its score and the old best,
+  and switching the sound leaves that alone. The page records an evening only straight after the
+  player's move to throw off the cloak in it, and writes to storage for nothing but these two.
 
-These are only tested.
+### Where the proofs stop
 
-- Which rooms each ploy carries to, that clues do get noticed and passed on, that a ploy brings people
-  to look, and that someone who guesses goes on to make amends for everything.
-- All that the page shows: the figures, the captions' words and times, the speech bubbles, the ploys'
-  forecasts and the chart. Page tests read these back for an evening whose sums were done by hand.
-- The keys, pausing, the saved score, the link, and fitting a phone.
+- They're about slights, clues and rooms, and not the words for them or what a view draws.
+- They take as given whose each slight is, its room and its points (10 to 30), how many clues each
+  person needs, and which room a place is in.
+- The last two rules are claims on the methods of `Sitting` and `Saved`, and on who may call those.
+  They wouldn't stop game.stet or saved.stet from putting back an older copy of the whole value, or a
+  function beside those methods from writing a field. They also rely on Stet's experimental model of
+  a page.
+- Storage is the browser's. A player can edit the best score, and if two tabs save within a few
+  milliseconds, one save may be lost.
+
+No rule is left to a check at run time.
+
+### Only tested
+
+- **The words.** Each of the 42 slights has its culprit and its room written out again in a test, with
+  a phrase that its jeer, its caption and its apology must have and no other slight's may. The eight
+  clues have such phrases too, and the people's and rooms' names are listed. The news is compared with
+  a diary of generated evenings.
+- **What the page shows.** Page tests compare every caption, the score, the stakes, the cards' points,
+  the ploys' forecasts and the saved best with an onlooker's notes. They do so for generated short
+  evenings, and for seven chosen ones that between them show every slight and every clue. The chart,
+  the name plates and the speech bubbles are read back for one or two evenings only, and evening 3's
+  sums were also done by hand.
+- **That things do happen:** each accident happens once, clues get passed on, a ploy brings people to
+  look, someone who guesses makes amends for everything, and a reveal's score gets saved.
+- Where the walls and ladders divide the rooms, and what the chart says other moments would score.
+- The clock's pace, the keys, what starts a pause, "your best yet", two tabs at once, the link, and
+  fitting a phone.
 
 The drawings were checked by eye. The tunes play in tests without an error, but nobody has listened
 to them.
@@ -72,7 +108,8 @@ In site/src:
 
 - rules/ is the game, with its claims, and has no vars or views. Start at evening.stet.
 - words/ has what everyone says, art/ draws the inn, and ui/ has the controls and the ending.
-- game.stet holds the page's state, and app.stet puts the page together.
+- game.stet and saved.stet hold the page's state. app.stet puts the page together, and has the claims
+  about its handlers and tasks.
 
 The page uses Stet's look, icons, dialog and shortcuts. It leaves out extra/data_table, because the
 staff's cards and captions aren't rows to sort or filter, and tooltips, because what a button does is

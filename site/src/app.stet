@@ -13,8 +13,8 @@ import ./ui/ledger { Ledger, Ticker }
 import ./ui/top_bar { TopBar }
 import ./ui/welcome { HowToPlay, Welcome }
 
-// These cover every handler and task of the page, even one that's added later. The evening can
-// change only through a Sitting's methods, since the page makes just one Sitting.
+// These cover every handler and task of the page, even one that's added later. The page makes just
+// one Sitting, so that nothing can get round its methods' claims by starting another.
 claim never uses Sitting.new except [game.sitting]
 
 // Only the clock lets time pass, and only the player's keys and buttons make a move.
@@ -23,7 +23,7 @@ claim never uses Sitting.try_ploy except [obey, controls.PloyButton]
 claim never uses Sitting.throw_off_cloak except [obey, controls.RevealButton]
 claim never uses Sitting.begin except [Welcome, ending.Again]
 
-// What's saved changes only through Saved's methods, and is never started afresh.
+// Only two functions write to storage, and neither starts what's saved afresh.
 claim never uses Storage.set except [saved.record_score, saved.toggle_sound]
 claim never uses Saved.new except [saved.slot]
 

@@ -21,7 +21,7 @@ pub type Sitting {
   claim every method except [begin] {
     if old @evening.is_over() { identical(self, old self) }
   }
-  // Nobody can leave an evening that's under way by getting up again.
+  // The welcome never comes back, since that would let an evening under way be swapped.
   claim every method {
     if old @has_begun { @has_begun }
   }
