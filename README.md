@@ -75,8 +75,8 @@ These hold for every evening, whatever the player does.
   person needs, and which room a place is in.
 - The last two rules are claims on the methods of `Sitting` and `Saved`, and on who may call those.
   They wouldn't stop game.stet or saved.stet from putting back an older copy of the whole value, or a
-  function beside those methods from writing a field. They also rely on Stet's experimental model of
-  a page.
+  function beside those methods from writing a field. That the shortcuts' code runs only for a key, and
+  a button's only for a click, is tested. They also rely on Stet's experimental model of a page.
 - Storage is the browser's. A player can edit the best score, and if two tabs save within a few
   milliseconds, one save may be lost.
 
