@@ -70,3 +70,11 @@ test "of two tabs that play at once, the better score is kept, whichever ends fi
   worse.reload()
   expect worse.texts(css("#best")) == ["Best: 485"] and better.texts(css("#best")) == ["Best: 485"]
 }
+
+test "a tab that missed another's better score doesn't call its own the best yet" {
+  tab = gather_a_crowd()
+  tab.store(:local, "king-orders-soup", `{"best_score":600,"is_muted":true}`, is_heard: false)
+  tab.press("space")
+  expect tab.texts(css("#best")) == ["Best: 600"] and tab.texts(css("#score")) == ["485"]
+  expect tab.texts(css("#standing")) == ["points"]
+}
