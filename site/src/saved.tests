@@ -78,3 +78,30 @@ test "a tab that missed another's better score doesn't call its own the best yet
   expect tab.texts(css("#best")) == ["Best: 600"] and tab.texts(css("#score")) == ["485"]
   expect tab.texts(css("#standing")) == ["points"]
 }
+
+// Whatever this tab last saw, what it saves and says has to follow from what's saved now.
+test "a tab acts on the newest save, whether or not it heard of it" (
+  best: u8,
+  is_quiet: Bool,
+  is_heard: Bool,
+  is_a_reveal: Bool,
+) {
+  tab = sit_down(3)
+  wait(5.05s)
+  tab.store(:local, "king-orders-soup", as_saved(best, is_quiet), is_heard: is_heard)
+  if is_a_reveal {
+    tab.press("space")
+    score = tab.texts(css("#score"))[0].to_int() else panic("the score is a number")
+    expect score > 0
+    expect tab.texts(css("#standing")) == [if score > best { "your best yet!" } else { "points" }]
+    expect tab.stored(:local, "king-orders-soup") == as_saved(max(best, score), is_quiet)
+  } else {
+    wants_quiet = tab.is_visible("Turn sound off")
+    tab.click(if wants_quiet { "Turn sound off" } else { "Turn sound on" })
+    expect tab.stored(:local, "king-orders-soup") == as_saved(best, wants_quiet)
+  }
+}
+
+fn as_saved(best: Int, is_quiet: Bool) -> Text {
+  "\{\"best_score\":{best},\"is_muted\":{is_quiet}}"
+}
