@@ -4,7 +4,6 @@ import ./rules/clock
 import ./rules/clues { Clue }
 import ./rules/evening { EveningNumber }
 import ./rules/sitting { Sitting }
-import ./rules/tableau
 import ./saved
 
 var sitting = Sitting(asked_for() else any_number())
@@ -37,9 +36,7 @@ pub fn try_ploy(ploy: Clue) { @sitting.try_ploy(ploy) }
 pub fn throw_off_cloak() {
   if not @is_seated { return }
   @sitting.throw_off_cloak()
-  score = tableau.score(@evening)
-  @is_new_best = score > saved.best_score
-  saved.record_score(@evening)
+  @is_new_best = saved.record_score(@evening)
 }
 
 task keep_time {

@@ -79,27 +79,31 @@ test "a tab that missed another's better score doesn't call its own the best yet
   expect tab.texts(css("#standing")) == ["points"]
 }
 
-// Whatever this tab last saw, what it saves and says has to follow from what's saved now.
-test "a tab acts on the newest save, whether or not it heard of it" (
-  best: u8,
-  is_quiet: Bool,
-  is_heard: Bool,
-  is_a_reveal: Bool,
-) {
+test "a score is judged against the newest save, whether or not the tab heard of it" {
+  set_time_limit(120s)
   tab = sit_down(3)
   wait(5.05s)
-  tab.store(:local, "king-orders-soup", as_saved(best, is_quiet), is_heard: is_heard)
-  if is_a_reveal {
-    tab.press("space")
-    score = tab.texts(css("#score"))[0].to_int() else panic("the score is a number")
-    expect score > 0
-    expect tab.texts(css("#standing")) == [if score > best { "your best yet!" } else { "points" }]
-    expect tab.stored(:local, "king-orders-soup") == as_saved(max(best, score), is_quiet)
-  } else {
-    wants_quiet = tab.is_visible("Turn sound off")
-    tab.click(if wants_quiet { "Turn sound off" } else { "Turn sound on" })
-    expect tab.stored(:local, "king-orders-soup") == as_saved(best, wants_quiet)
-  }
+  best = each(89, 90, 91)
+  is_quiet = each(true, false)
+  tab.store(:local, "king-orders-soup", as_saved(best, is_quiet), is_heard: each(true, false))
+  tab.press("space")
+  expect tab.texts(css("#score")) == ["90"]
+  expect tab.texts(css("#standing")) == [if best < 90 { "your best yet!" } else { "points" }]
+  expect tab.stored(:local, "king-orders-soup") == as_saved(max(best, 90), is_quiet)
+}
+
+test "the sound's button does what it says, whether or not the tab heard of the newest save" {
+  tab = open_tab("/")
+  if each(true, false) { tab.click("Turn sound off") }
+  tab.store(
+    :local,
+    "king-orders-soup",
+    as_saved(70, each(true, false)),
+    is_heard: each(true, false),
+  )
+  wants_quiet = tab.is_visible("Turn sound off")
+  tab.click(if wants_quiet { "Turn sound off" } else { "Turn sound on" })
+  expect tab.stored(:local, "king-orders-soup") == as_saved(70, wants_quiet)
 }
 
 fn as_saved(best: Int, is_quiet: Bool) -> Text {

@@ -12,18 +12,23 @@ pub Saved is Json
 
 pub fn Saved.new() -> Saved { Saved {} }
 
-pub fn Saved.record(edit self, evening: Evening) {
+// Returns whether the evening beat the best score.
+pub fn Saved.record(edit self, evening: Evening) -> Bool {
+  claim result == (@best_score > old @best_score)
   claim @best_score == max(old @best_score, tableau.score(evening))
   claim @is_muted == old @is_muted
 
   // An evening that ends with the cloak still on sets no record.
   claim evening.is_revealed or identical(self, old self)
 
-  @best_score = max(@best_score, tableau.score(evening))
+  score = tableau.score(evening)
+  if score <= @best_score { return false }
+  @best_score = score
+  true
 }
 
-pub fn Saved.toggle_sound(edit self) {
-  claim @is_muted != old @is_muted
+pub fn Saved.set_muted(edit self, is_muted: Bool) {
+  claim @is_muted == is_muted
 
-  @is_muted = not @is_muted
+  @is_muted = is_muted
 }
