@@ -42,8 +42,11 @@ pub fn throw_off_cloak() {
 task keep_time {
   run while @is_under_way and not @is_paused
 
+  var due = Clock.monotonic()
   loop {
-    await sleep(clock.tick_length)
+    now = Clock.monotonic()
+    due = clock.next_due(due, now)
+    await sleep(due - now)
     @sitting.tick()
   }
 }

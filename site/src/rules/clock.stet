@@ -8,6 +8,8 @@ const ticks_per_minute = 4
 
 pub type Tick = Int where 0 <= it <= midnight
 
+pub fn next_due(_last_due: MonotonicTime, now: MonotonicTime) -> MonotonicTime { now + tick_length }
+
 pub fn time_of_day(tick: Tick) -> Text {
   minutes = tick / ticks_per_minute
   "{opening_hour + minutes / 60}:{(minutes % 60).zero_pad(2)}"
