@@ -8,7 +8,11 @@ const ticks_per_minute = 4
 
 pub type Tick = Int where 0 <= it <= midnight
 
-pub fn next_due(_last_due: MonotonicTime, now: MonotonicTime) -> MonotonicTime { now + tick_length }
+// A tick that came late shortens the wait for the next, so that lateness doesn't add up. But time
+// that's lost in a stall stays lost, since a burst of ticks would rob the player of their moment.
+pub fn next_due(last_due: MonotonicTime, now: MonotonicTime) -> MonotonicTime {
+  if now - last_due < tick_length { last_due + tick_length } else { now + tick_length }
+}
 
 pub fn time_of_day(tick: Tick) -> Text {
   minutes = tick / ticks_per_minute
