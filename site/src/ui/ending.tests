@@ -1,4 +1,4 @@
-import test_tabs { css, wait }
+import test_tabs { BrowserTab, css, wait }
 import ../playing { gather_a_crowd, sit_down }
 
 with test_tabs
@@ -115,4 +115,19 @@ test "the copied link opens the evening that was just played" {
   friend = sit_down((number else "").to_int() else panic("the link has no number"))
   wait(30.05s)
   expect friend.texts(css(".ledger li")) == cards
+}
+
+fn is_in_window(tab: BrowserTab, selector: Str, height: Int) -> Bool {
+  box = tab.bounding_box(css(selector))
+  box.y > -1.0 and box.y + box.height < F64(height + 1)
+}
+
+test "the tableau is in sight after a reveal on a phone that's held sideways" {
+  set_time_limit(120s)
+  tab = sit_down(3)
+  tab.resize(844, 390)
+  wait(1s)
+  tab.press("space")
+  wait(2s)
+  expect is_in_window(tab, "#majesty", 390)
 }
