@@ -131,3 +131,16 @@ test "the tableau is in sight after a reveal on a phone that's held sideways" {
   wait(2s)
   expect is_in_window(tab, "#majesty", 390)
 }
+
+test "a reveal shows the whole picture and the score, in any window, however it was scrolled" {
+  set_time_limit(120s)
+  (width, height) = each((320, 568), (640, 360), (844, 390), (960, 600), (1100, 420), (1366, 650))
+  tab = sit_down(3)
+  tab.resize(width, height)
+  wait(1s)
+  if each(false, true) { tab.scroll_by(css("main"), 0.0, 2000.0) }
+  tab.press("space")
+  wait(2s)
+  expect is_in_window(tab, ".frame", height) and is_in_window(tab, "#score", height)
+  expect not tab.overflows_horizontally(css("html"))
+}
