@@ -76,5 +76,6 @@ h2 { margin: 0; font-size: 1.6rem; font-style: italic; line-height: 1.15; }
   .middle, .column { display: contents; }
   .middle > :global(*) { grid-column: 1 / -1; }
   .middle > :global(figure) { order: 2; }
+  .frame { justify-self: center; width: min(100%, 88dvh); }
   h2 { font-size: 1.3rem; }
 }

@@ -10,11 +10,17 @@ import ./chart { Hindsight }
 import ./columns { in_two_columns }
 
 pub view Ending(evening: Evening) {
+  // The plaque takes the focus, which in a short window would scroll the picture away.
+  task show_the_picture {
+    await next_draw()
+    Window.scroll_into_view("picture")
+  }
+
   (left, right) = in_two_columns(evening)
 
   <div class="ending" class.revealed={evening.is_revealed}>
     <div class="middle">
-      <div class="frame">
+      <div id="picture" class="frame">
         <svg viewBox="356 76 688 474" role="img" aria-label="The hall and the gallery, frozen">
           <Scene evening={evening}/>
         </svg>
