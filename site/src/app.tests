@@ -1,4 +1,4 @@
-import test_tabs { becomes_true, css, open_tab, wait }
+import test_tabs { BrowserTab, becomes_true, css, open_tab, wait }
 import ./playing { gather_a_crowd, sit_down }
 import ./rules/evening { Evening }
 import ./rules/helpers { run_to }
@@ -174,4 +174,26 @@ test "no key makes a move, or starts the clock, while the rules are open" {
   tab.press("space")
   expect tab.texts(css("#time")) == ["7:05"] and tab.is_visible("Paused. Carry on")
   expect not tab.is_disabled("Order soup")
+}
+
+// Presses Tab until the target has the focus, for at most one round of the page.
+fn can_tab_to(tab: BrowserTab, target: Str) -> Bool {
+  for _ in 0..12 {
+    tab.press("tab")
+    if tab.is_focused(target) { return true }
+  }
+
+  false
+}
+
+test "in a narrow window, the keyboard can go back to the inn and look into the parlor" {
+  set_time_limit(120s)
+  tab = sit_down(3)
+  tab.resize(600, 700)
+  wait(1s)
+  tab.press_in("Pause", "space")
+  king = tab.bounding_box(css("#stranger"))
+  expect can_tab_to(tab, css("#stage"))
+  tab.press("right")
+  expect becomes_true(2s, () => tab.bounding_box(css("#stranger")).x < king.x)
 }
