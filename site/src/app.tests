@@ -197,3 +197,24 @@ test "in a narrow window, the keyboard can go back to the inn and look into the 
   tab.press("right")
   expect becomes_true(2s, () => tab.bounding_box(css("#stranger")).x < king.x)
 }
+
+type Screen = welcome | under_way | paused | ending
+
+test "on every screen, Tab reaches all that a mouse can press or scroll" {
+  set_time_limit(120s)
+  screen = each(Screen.all)
+  tab = if screen == :welcome { open_tab("/") } else { sit_down(3) }
+  tab.resize(600, 700)
+  wait(1s)
+  if screen == :paused { tab.press("p") }
+  if screen == :ending { tab.press("space") }
+  wait(2s)
+
+  var reached = Set<Text>()
+  for _ in 0..12 {
+    tab.press("tab")
+    if tab.count(css("main :focus")) == 1 { reached.add(tab.name_of(css("main :focus"))) }
+  }
+
+  expect reached.size == tab.count(css("button:enabled, a[href], #stage"))
+}
