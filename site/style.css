@@ -62,8 +62,12 @@ kbd.shortcut, kbd.shortcut kbd {
   position: absolute;
   inset: 0;
   overflow: hidden;
-  outline: none;
   background: linear-gradient(#141634, #33295a);
+}
+
+#stage:focus-visible {
+  outline: 2px solid var(--faded);
+  outline-offset: -2px;
 }
 
 #stage > svg {

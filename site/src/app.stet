@@ -91,7 +91,8 @@ view Inn() {
 }
 
 view Stage() {
-  // On a phone the inn is twice as wide as the screen, so this scrolls to the King.
+  // On a phone the inn is twice as wide as the screen, so this scrolls to the King. It's a tab stop
+  // so that the arrow keys can scroll it too.
   task center_on_king {
     loop {
       await next_draw()
@@ -102,7 +103,7 @@ view Stage() {
   }
 
   <div class="theater">
-    <div id="stage" tabindex="-1" autofocus={game.has_begun}>
+    <div id="stage" role="group" aria-label="The inn" tabindex="0" autofocus={game.has_begun}>
       <svg
         viewBox="-16 0 1432 550"
         preserveAspectRatio="xMidYMax"
