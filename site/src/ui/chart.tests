@@ -31,3 +31,12 @@ test "waiting too long is told when the best chance was" {
   tab.press("space")
   expect tab.texts(css("figcaption")) == ["Your best chance was at 10:04, for 520 points."]
 }
+
+test "a player who was a tick early isn't told to wait until the time that they chose" {
+  tab = gather_a_crowd()
+  wait(1.8s)
+  tab.press("space")
+  expect tab.has_text(css("#summary"), "At 10:04 the cloak came off")
+  expect tab.texts(css("figcaption"))
+    == ["Had you waited a moment longer, you'd have scored 520 points."]
+}
