@@ -1,5 +1,6 @@
 import test_tabs { css, wait }
 import ../playing { gather_a_crowd }
+import ../rules/helpers { run_to }
 
 with test_tabs
 
@@ -39,4 +40,18 @@ test "a player who was a tick early isn't told to wait until the time that they 
   expect tab.has_text(css("#summary"), "At 10:04 the cloak came off")
   expect tab.texts(css("figcaption"))
     == ["Had you waited a moment longer, you'd have scored 520 points."]
+}
+
+test "advice points the right way, and names a time only if the clock would tell it apart" {
+  var evening = Evening(3)
+  run_to(edit evening, each(100..104))
+  evening.throw_off_cloak()
+  best = Chance { at: each(92..112), points: 999 }
+  if best.at == evening.now { return }
+
+  advice = lesson(evening, best)
+  expect advice.contains("999 points")
+  expect advice.contains("waited") == (best.at > evening.now)
+  expect not advice.contains(time_of_day(evening.now))
+  expect 100 <= best.at < 104 or advice.contains(time_of_day(best.at))
 }
