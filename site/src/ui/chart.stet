@@ -53,11 +53,14 @@ fn outline(chances: [Chance], top: Int) -> Text {
 
 fn lesson(evening: Evening, best: Chance) -> Text {
   time = time_of_day(best.at)
+  is_same_minute = time == time_of_day(evening.now)
   if evening.is_revealed and tableau.score(evening) == best.points {
     "No moment of this evening would have scored more."
   } else if best.at < evening.now {
-    "Your best chance was at {time}, for {best.points} points."
+    moment = if is_same_minute { "a moment earlier" } else { "at {time}" }
+    "Your best chance was {moment}, for {best.points} points."
   } else {
-    "Had you waited until {time}, you'd have scored {best.points} points."
+    how_long = if is_same_minute { "a moment longer" } else { "until {time}" }
+    "Had you waited {how_long}, you'd have scored {best.points} points."
   }
 }
