@@ -8,10 +8,13 @@ import ./rules/sitting { Sitting }
 import ./saved
 import ./sound { Accompaniment }
 import ./ui/controls { Controls, Ploy }
+import ./ui/copying { BrowserCopier, Copier }
 import ./ui/ending { Ending }
 import ./ui/ledger { Ledger, Ticker }
 import ./ui/top_bar { TopBar }
 import ./ui/welcome { HowToPlay, Welcome }
+
+with Copier = BrowserCopier {}
 
 // These cover every handler and task of the page, even one that's added later. The page makes just
 // one Sitting, so that nothing can get round its methods' claims by starting another.

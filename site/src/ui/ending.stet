@@ -8,6 +8,7 @@ import ../words/verdict
 import ./caption { CaptionCard }
 import ./chart { Hindsight }
 import ./columns { in_two_columns }
+import ./copying { Copier }
 
 pub view Ending(evening: Evening) {
   // The plaque takes the focus, which in a short window would scroll the picture away.
@@ -67,7 +68,7 @@ view Again(number: EveningNumber) {
     <button disabled={not @is_ready} on.click={game.begin(number)}>"Replay this one"</button>
     <button
       disabled={not @is_ready}
-      on.click={@was_copied = await Clipboard.write(link_to(number))}
+      on.click={@was_copied = (await Copier.copy_text(link_to(number))) == :copied}
     >
       "Copy a link to it"
     </button>

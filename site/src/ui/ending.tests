@@ -144,3 +144,19 @@ test "a reveal shows the whole picture and the score, in any window, however it 
   expect is_in_window(tab, ".frame", height) and is_in_window(tab, "#score", height)
   expect not tab.overflows_horizontally(css("html"))
 }
+
+type Refusing {}
+
+Refusing is Copier {
+  fn copy_text(self, _text: Str) -> Copier.copy_text { :refused }
+}
+
+test "a browser that won't copy shows the whole link" with Copier = Refusing {} {
+  tab = sit_down(3)
+  wait(1s)
+  tab.press("space")
+  wait(1s)
+  tab.click("Copy a link to it")
+  expect tab.has_text(css("#copied"), "wouldn't copy")
+    and tab.has_text(css("#copied"), "/?evening=3")
+}
