@@ -59,25 +59,25 @@ view Again(number: EveningNumber) {
     @is_ready = true
   }
 
-  var was_copied: Bool? = none
+  var notice = ""
+
+  fn copy_link() {
+    link = link_to(number)
+    @notice = if (await Copier.copy_text(link)) == :copied {
+      "Copied. Whoever opens it gets this same evening."
+    } else {
+      "This browser wouldn't copy it. The link is {link}"
+    }
+  }
 
   <div class="again">
     <button class="primary" disabled={not @is_ready} on.click={game.begin_another()}>
       "Another evening"
     </button>
     <button disabled={not @is_ready} on.click={game.begin(number)}>"Replay this one"</button>
-    <button
-      disabled={not @is_ready}
-      on.click={@was_copied = (await Copier.copy_text(link_to(number))) == :copied}
-    >
-      "Copy a link to it"
-    </button>
+    <button disabled={not @is_ready} on.click={await copy_link()}>"Copy a link to it"</button>
     <p id="copied" role="status">
-      match @was_copied {
-        some(true) => "Copied. Whoever opens it gets this same evening."
-        some(false) => "This browser wouldn't copy it. Add ?evening={number} to the page's address."
-        none => {}
-      }
+      if not @notice.is_empty() { {@notice} }
     </p>
   </div>
 }
