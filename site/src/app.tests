@@ -218,3 +218,11 @@ test "on every screen, Tab reaches all that a mouse can press or scroll" {
 
   expect reached.size == tab.count(css("button:enabled, a[href], #stage"))
 }
+
+test "a best score doesn't push the top bar off a phone's screen" {
+  set_time_limit(120s)
+  tab = sit_down(3)
+  tab.resize(360, 640)
+  tab.store(:local, "king-orders-soup", `{"best_score":485,"is_muted":true}`)
+  expect tab.is_visible("Best: 485") and not tab.overflows_horizontally(css("html"))
+}
