@@ -226,3 +226,16 @@ test "a best score doesn't push the top bar off a phone's screen" {
   tab.store(:local, "king-orders-soup", `{"best_score":485,"is_muted":true}`)
   expect tab.is_visible("Best: 485") and not tab.overflows_horizontally(css("html"))
 }
+
+test "no screen is wider than its window, even with the longest best score" {
+  set_time_limit(120s)
+  tab = open_tab("/?evening=3")
+  tab.resize(each(320, 360, 641, 761, 1001), 640)
+  tab.store(:local, "king-orders-soup", `{"best_score":1000,"is_muted":true}`)
+  expect tab.is_visible("Best: 1000") and not tab.overflows_horizontally(css("html"))
+  for button in ["Ask for a table", "Pause", "Throw off the cloak", "Copy a link to it"] {
+    tab.click(button)
+    wait(1.5s)
+    expect not tab.overflows_horizontally(css("html"))
+  }
+}
