@@ -40,6 +40,6 @@ small { color: var(--faded); }
 
 @media (max-width: 760px) {
   header { grid-template-columns: 1fr auto; }
-  h1 { font-size: 1.25rem; }
+  h1 { font-size: 1.25rem; line-height: 1.05; white-space: normal; }
   .clock { grid-area: 2 / 1 / 3 / 3; }
 }
