@@ -239,3 +239,16 @@ test "no screen is wider than its window, even with the longest best score" {
     expect not tab.overflows_horizontally(css("html"))
   }
 }
+
+test "the rules open at their beginning, with the way out in sight" {
+  set_time_limit(120s)
+  tab = open_tab("/")
+  tab.resize(844, 390)
+  tab.click("How to play")
+  wait(1s)
+  sheet = tab.bounding_box(css("dialog"))
+  for target in [css("dialog h2", text: "Endure"), "Very well"] {
+    box = tab.bounding_box(target)
+    expect sheet.y <= box.y and box.y + box.height <= sheet.y + sheet.height
+  }
+}
