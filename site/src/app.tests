@@ -243,7 +243,7 @@ test "no screen is wider than its window, even with the longest best score" {
 test "the rules open at their beginning, with the way out in sight" {
   set_time_limit(120s)
   tab = open_tab("/")
-  tab.resize(844, 390)
+  tab.resize(each(320, 844, 1366), each(320, 390, 568, 900))
   tab.click("How to play")
   wait(1s)
   sheet = tab.bounding_box(css("dialog"))
