@@ -44,6 +44,14 @@ main {
   color: var(--cream);
 }
 
+/* This takes the focus. If it were out of sight, the rules would open scrolled to their end. */
+.help > button {
+  position: sticky;
+  bottom: 0;
+  width: 100%;
+  box-shadow: 0 1rem 0 1.5rem var(--panel);
+}
+
 kbd.shortcut, kbd.shortcut kbd {
   border-color: currentColor;
   background: none;
