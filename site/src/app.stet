@@ -24,6 +24,7 @@ claim never uses Sitting.new except [game.sitting]
 claim never uses Sitting.tick except [game.keep_time]
 claim never uses Sitting.try_ploy except [obey, controls.PloyButton]
 claim never uses Sitting.throw_off_cloak except [obey, controls.RevealButton]
+claim never uses obey except [Page]
 claim never uses Sitting.begin except [Welcome, ending.Again]
 
 // Only two functions write to storage, and neither starts what's saved afresh.

@@ -30,6 +30,15 @@ pub type Sitting {
   claim every method except [begin] {
     if old @is_paused { @evening.now == old @evening.now }
   }
+  // Each move has just one method, so app.stet's claims on who may call it leave no other way in.
+  claim every method except [begin] {
+    @has_begun == old @has_begun and @evening.number == old @evening.number
+  }
+  claim every method except [begin, try_ploy] { @evening.slips == old @evening.slips }
+  claim every method except [begin, throw_off_cloak] {
+    @evening.is_revealed == old @evening.is_revealed
+  }
+  claim every method except [begin, set_paused, try_ploy] { @is_paused == old @is_paused }
 
 spec fn is_one_move(before: Evening, after: Evening) -> Bool {
   identical(after, before)
