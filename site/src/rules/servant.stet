@@ -102,6 +102,16 @@ pub fn Servant.carried_on(self, now: Tick) -> Servant {
   next
 }
 
+// The hour changes nobody's behavior. It only dates what's written on their conscience.
+claim every servant: Servant {
+  every early: Tick {
+    every late: Tick {
+      (one, other) = (servant.carried_on(early), servant.carried_on(late))
+      identical(one, Servant { ..other, conscience: one.conscience })
+    }
+  }
+}
+
 // Over one tick, a conscience gains the slight that's begun, or notes the amends that are begun.
 // Nothing else is ever written there.
 pub spec fn is_true_record(before: Servant, after: Servant, now: Tick) -> Bool {
