@@ -12,18 +12,34 @@ only been tried in Chromium.
     stet prove
     stet release        # writes the site to site/dist
 
+## Questions for the owner
+
+The brief is silent on these, so they stay as they were built.
+
+- **Should the cloak come off during a pause?** It can, so a player may pause over and over to find
+  the peak. A replay, after the chart has shown the best moment, counts for the best score too.
+- **Should a ploy's forecast look ahead?** It counts those in earshot now who haven't guessed. Someone
+  who walks in while the clue lasts hears it too, and may guess with no warning.
+- **Should every rumor be seen?** Each person has one bubble, and a jeer, an apology or a gasp comes
+  before a whisper. So about one rumor in ten has no "Psst!" as it's told. The cards still count it.
+- **Should a sideways phone show the buttons without scrolling?** They begin just below the screen.
+  Making room would shrink the speech bubbles until they couldn't be read.
+- **Should a reload keep the evening?** It loses the evening or its tableau, and keeps the best score.
+
 ## How to play
 
 - **Space** throws off the cloak. Only people in the bright hall and gallery see the crown. Each of
   their slights scores 10 to 30, and each person caught mid-insult adds 25.
 - **1, 2 and 3** are ploys: order soup, hum the anthem, drop a coin. Each works once, and brings
-  whoever hears of it to look at you. But each is also a clue. All three are heard in the hall. The
-  soup also carries to the kitchen, the coin to the parlor, and the anthem to every room upstairs.
+  whoever hears of it to look at you, unless they've guessed. But each is also a clue. All three are
+  heard in the hall. The soup also carries to the kitchen, the coin to the parlor, and the anthem to
+  every room upstairs.
 - You let five more clues slip by accident. Those are noticed in the hall alone, and not even from
   the gallery. Any clue can be noticed for two and a half seconds.
 - The staff pass clues on by gossip, to others in the same room. Whoever collects enough of them
   guesses, stops being rude, and makes amends for one slight after another.
 - **P** pauses. There's a button for everything too. At midnight it's too late, and you score nothing.
+  If the device stalls, the clock doesn't make up the lost time.
 
 Afterward a chart shows what every other moment would have scored, with the same ploys. An address
 such as `?evening=3` always gives the same evening. The browser keeps your best score.
@@ -54,7 +70,8 @@ These hold for every evening, whatever the player does.
   in the same room, knew first. Whoever is in range of a new clue notices one, and nobody knows a clue
   that the King hasn't given. A ploy does nothing but give a clue. Only somebody who knows of a ploy
   comes to stare. A person is contrite exactly when they know enough clues to guess, and then commits
-  no more slights. Nobody else makes amends.
+  no more slights. Nobody else makes amends. Left alone, a person takes the same next step whatever
+  the clock says.
 - **The captions list only what happened.** Everyone starts with a clean record. It gains a slight or
   amends only at the tick when they begin it, and a caption's list is that record. Both are done in the
   slight's own room, and amends come after the slight. A guess is put down only to clues that the
@@ -76,7 +93,8 @@ These hold for every evening, whatever the player does.
 - The last two rules are claims on the methods of `Sitting` and `Saved`, and on who may call those.
   They wouldn't stop game.stet or saved.stet from putting back an older copy of the whole value, or a
   function beside those methods from writing a field. That the shortcuts' code runs only for a key, and
-  a button's only for a click, is tested. They also rely on Stet's experimental model of a page.
+  a button's, the welcome's or the ending's only for a click, is tested. They also rely on Stet's
+  experimental model of a page.
 - Storage is the browser's. A player can edit the best score, and if two tabs save within a few
   milliseconds, one save may be lost.
 
@@ -93,14 +111,17 @@ No rule is left to a check at run time.
   evenings, and for seven chosen ones that between them show every slight and every clue. The chart,
   the name plates and the speech bubbles are read back for one or two evenings only, and evening 3's
   sums were also done by hand.
-- **That things do happen:** each accident happens once, clues get passed on, a ploy brings people to
-  look, someone who guesses makes amends for everything, and a reveal's score gets saved.
+- **That things do happen:** the staff move and commit slights, each accident happens once, clues get
+  passed on, a ploy brings people to look, someone who guesses makes amends for everything, moves are
+  allowed once the player has settled, and a reveal's score gets saved.
 - Where the walls and ladders divide the rooms, and what the chart says other moments would score.
-- The clock's pace, the keys, what starts a pause, "your best yet", two tabs at once, the link, and
-  fitting a phone.
+- The clock's pace. How long to wait after a late timer is tested apart from the page, since a page
+  test's timers are never late. The two together were timed by hand.
+- The keys, what Tab reaches, what starts or ends a pause, "your best yet", two tabs at once, a tab
+  that missed another's save, the link, and fitting small windows.
 
-The drawings were checked by eye. The tunes play in tests without an error, but nobody has listened
-to them.
+The drawings were checked by eye. The tunes play in tests without an error. A check by hand found that
+they don't clip and that the switch silences them, but nobody has listened to them.
 
 ## The code
 
