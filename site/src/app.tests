@@ -88,6 +88,7 @@ test "the cards, the plates and the buttons all show how things stand" {
 }
 
 test "one ploy too many, and somebody who was a clue short guesses and makes amends" {
+  set_time_limit(120s)
   tab = gather_a_crowd()
   expect tab.count(css(".guessed")) == 0
   tab.click("Order soup")

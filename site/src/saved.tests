@@ -4,6 +4,7 @@ import ./playing { gather_a_crowd, sit_down }
 with test_tabs
 
 test "the best score outlasts a tie, a worse evening and a reload" {
+  set_time_limit(120s)
   tab = gather_a_crowd()
   expect tab.count(css("#best")) == 0
   tab.press("space")

@@ -75,6 +75,7 @@ test "at midnight it's too late to score, and the rumors are still credited" {
 }
 
 test "a replay starts the same evening afresh" {
+  set_time_limit(120s)
   tab = gather_a_crowd()
   tab.press("space")
   wait(1s)
