@@ -1,6 +1,7 @@
 // An onlooker writes down what they see each person begin, and never looks at a conscience. Tests
 // work out the captions and the score from these notes.
 import ./cast { Who }
+import ./clues { Clue }
 import ./conscience { Misdeed }
 import ./evening { Evening }
 import ./inn
@@ -38,4 +39,24 @@ pub fn is_in_view(servant: Servant) -> Bool { 320 < inn.position_of(servant.plac
 
 pub fn is_caught(servant: Servant) -> Bool {
   is_in_view(servant) and servant.errand is :slight(_) and servant.stage is :at_it(_)
+}
+
+// Tries the ploy, and watches for as long as the King is giving that clue. Returns those who learn
+// of it and hadn't guessed before it, and then those of them who are contrite at the end.
+pub fn effect_of(ploy: Clue, before: Evening) -> (List<Who>, List<Who>) {
+  var evening = copy before, last_seen = before.staff
+  evening.try_ploy(ploy)
+  slip = evening.slips.last() else panic("the ploy was tried")
+  while slip.is_on_show(evening.now) {
+    last_seen = evening.staff
+    if evening.is_over() { break }
+    evening.tick()
+  }
+
+  reached = last_seen.filter(
+    servant => servant.suspicion.leads.any(lead => lead.clue == ploy)
+      and not before.staff[Int(servant.who)].errand.is_contrite()
+  )
+  contrite = reached.filter(servant => servant.errand.is_contrite())
+  (reached.map(servant => servant.who), contrite.map(servant => servant.who))
 }

@@ -4,6 +4,7 @@ import ../playing { sit_down }
 import ../rules/cast { Who }
 import ../rules/clues { Clue }
 import ../rules/evening { Evening, EveningNumber }
+import ../rules/helpers { run_to }
 import ../rules/onlooker { Onlooker, is_caught, is_in_view }
 import ../rules/servant { Servant }
 import ../rules/slights { Slight }
@@ -128,21 +129,40 @@ fn summary(witnesses: [Servant], at: Int) -> Text {
   "At {time_of_day(at)} the cloak came off{ending}."
 }
 
-// A button's forecast should be what would happen if its clue reached everybody in range.
+// A button's forecast should be what pressing it then does.
 fn forecast(evening: Evening, move: Move) -> Text {
   if evening.slips.any(slip => slip.clue == move.clue) { return "Used" }
-  (reach, rooms) = match move {
-    :soup => ("kitchen", "hall kitchen")
-    :anthem => ("upstairs", "hall loft gallery bedchamber")
-    :coin => ("parlor", "hall parlor")
+  if evening.slips.any(slip => slip.clue.is_ploy and evening.now < slip.at + 30) {
+    return "In a moment"
   }
 
-  needed = evening.staff
-    .filter(servant => rooms.contains(servant.room().name))
-    .map(servant => servant.who.wits - servant.suspicion.leads.size)
-  guessers = needed.count(clues => clues == 1)
-  warning = if guessers > 0 { " {guessers} would guess!" } else { "" }
-  "{needed.count(clues => clues > 0)} would hear, in hall and {reach}{warning}"
+  reach = match move {
+    :soup => "kitchen"
+    :anthem => "upstairs"
+    :coin => "parlor"
+  }
+
+  (hearers, guessers) = onlooker.effect_of(move.clue, evening)
+  warning = if guessers.is_empty() { "" } else { " {guessers.size} would guess!" }
+  "{hearers.size} would hear, in hall and {reach}{warning}"
+}
+
+test "every forecast is what its ploy would do, until the last moment" with test_tabs {
+  set_time_limit(120s)
+  (number, used) = each((1, Move.anthem), (5, Move.coin))
+  tab = sit_down(number)
+  var evening = Evening(number)
+  wait(50ms)
+  while evening.now < 1199 {
+    wait(1.1s)
+    run_to(edit evening, evening.now + 11)
+    if evening.now == 880 {
+      tab.press(used.key)
+      evening.try_ploy(used.clue)
+    }
+
+    expect tab.texts(css(".ploy small")) == Move.all.map(move => forecast(evening, move))
+  }
 }
 
 test "the page tells the truth about each of the chosen evenings" with test_tabs {
