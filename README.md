@@ -18,8 +18,6 @@ The brief is silent on these, so they stay as they were built.
 
 - **Should the cloak come off during a pause?** It can, so a player may pause over and over to find
   the peak. A replay, after the chart has shown the best moment, counts for the best score too.
-- **Should a ploy's forecast look ahead?** It counts those in earshot now who haven't guessed. Someone
-  who walks in while the clue lasts hears it too, and may guess with no warning.
 - **Should every rumor be seen?** Each person has one bubble, and a jeer, an apology or a gasp comes
   before a whisper. So about one rumor in ten has no "Psst!" as it's told. The cards still count it.
 - **Should a sideways phone show the buttons without scrolling?** They begin just below the screen.
@@ -34,6 +32,11 @@ The brief is silent on these, so they stay as they were built.
   whoever hears of it to look at you, unless they've guessed. But each is also a clue. All three are
   heard in the hall. The soup also carries to the kitchen, the coin to the parlor, and the anthem to
   every room upstairs.
+- A ploy's button forecasts what would happen if you pressed it now and did nothing more. "N would
+  hear" counts those who haven't guessed yet and would learn of it while it lasts, by noticing it or
+  by being told. "M would guess!" counts those of them who would have guessed by the time it fades,
+  whichever clue came last. It looks no further than that, or than midnight. While the King rests for
+  three seconds after a ploy, the unused ones say "In a moment".
 - You let five more clues slip by accident. Those are noticed in the hall alone, and not even from
   the gallery. Any clue can be noticed for two and a half seconds.
 - The staff pass clues on by gossip, to others in the same room. Whoever collects enough of them
@@ -50,6 +53,8 @@ such as `?evening=3` always gives the same evening. The browser keeps your best 
 - The bonus for catching someone is a flat 25, since doubling the slight would score it twice.
 - A slight behind the King's back, such as a sock in the soup, counts like any other.
 - People who missed the reveal get a dimmed caption, with no points.
+- A clue has faded once it's exactly two and a half seconds old, so a forecast leaves out what's told
+  or guessed at that instant.
 - The King can't summon anybody, since only clues may change what the staff do. So a ploy is just a
   loud clue.
 
@@ -76,6 +81,9 @@ These hold for every evening, whatever the player does.
   amends only at the tick when they begin it, and a caption's list is that record. Both are done in the
   slight's own room, and amends come after the slight. A guess is put down only to clues that the
   person learned. The tableau's two columns hold each caption once.
+- **A forecast is given just when its ploy can be tried.** It plays a copy of the evening with that one
+  ploy added, until the ploy fades or midnight strikes. It counts nobody who has guessed already or
+  wouldn't hear, and warns only of hearers who would guess. That it misses nobody is only tested.
 - **The tableau is frozen.** After the reveal or midnight, no tick or move changes that evening.
 - **The page plays fair.** No time passes before the player sits down or during a pause, and an evening
   that's under way can't be swapped for another. Among all the page's handlers and tasks, only the
@@ -111,6 +119,8 @@ No rule is left to a check at run time.
   evenings, and for seven chosen ones that between them show every slight and every clue. The chart,
   the name plates and the speech bubbles are read back for one or two evenings only, and evening 3's
   sums were also done by hand.
+- **That a forecast is exact.** For generated evenings and moments, the people in it are compared with
+  those whom the ploy then reaches. The three buttons are read back through two whole evenings.
 - **That things do happen:** the staff move and commit slights, each accident happens once, clues get
   passed on, a ploy brings people to look, someone who guesses makes amends for everything, moves are
   allowed once the player has settled, and a reveal's score gets saved.

@@ -83,7 +83,7 @@ test "the cards, the plates and the buttons all show how things stand" {
   expect tab.texts(css("#forecast-soup *"))
     == ["4 would hear, in hall and kitchen", "1 would guess!"]
   expect tab.texts(css("#forecast-coin *"))
-    == ["3 would hear, in hall and parlor", "1 would guess!"]
+    == ["4 would hear, in hall and parlor", "1 would guess!"]
   expect tab.texts(css(".ticker")) == ["Orlando charged the King to stop playing. +10"]
 }
 

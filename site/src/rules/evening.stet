@@ -150,11 +150,6 @@ pub fn Evening.can_try(self, ploy: Clue) -> Bool {
   ploy.is_ploy and not @is_over() and not @has_tried(ploy) and not is_resting
 }
 
-// Those who would hear a ploy from where they are now, and who haven't guessed yet.
-pub fn Evening.in_earshot(self, ploy: Clue) -> List<Servant> {
-  @staff.filter(servant => clues.carries_to(ploy, servant.room()) and not servant.has_guessed())
-}
-
 // A ploy is only a clue. It does nothing to anybody until they notice it.
 pub fn Evening.try_ploy(edit self, ploy: Clue) {
   claim identical(self, Evening { ..old self, slips: @slips })

@@ -72,8 +72,6 @@ pub fn Servant.sees_king(self) -> Bool { inn.has_view_of_king(@place) }
 
 pub fn Servant.has_guessed(self) -> Bool { @suspicion.leads.size >= @who.wits }
 
-pub fn Servant.is_one_clue_short(self) -> Bool { @suspicion.leads.size + 1 == @who.wits }
-
 // The slight that they're in the middle of.
 pub fn Servant.insult(self) -> Slight? {
   if @errand is :slight(slight) and @stage is :at_it(_) { slight } else { none }

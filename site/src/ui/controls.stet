@@ -4,6 +4,7 @@ import widgets/shortcuts { KeyCaps }
 import ../game
 import ../rules/clues { Clue }
 import ../rules/evening { Evening }
+import ../rules/forecast { Forecast, forecast_of }
 import ../rules/tableau
 
 pub table Ploy | clue: Clue | label: Str       | reach: Str | keys: shortcuts.Keys {
@@ -20,9 +21,6 @@ pub view Controls() {
 }
 
 view PloyButton(ploy: Ploy, evening: Evening) {
-  hearers = evening.in_earshot(ploy.clue)
-  guessers = hearers.count(servant => servant.is_one_clue_short())
-
   <button
     class="ploy plain"
     id="ploy-{ploy.name}"
@@ -45,11 +43,13 @@ view PloyButton(ploy: Ploy, evening: Evening) {
       <KeyCaps keys={ploy.keys}/>
     </strong>
     <small id="forecast-{ploy.name}">
-      if evening.has_tried(ploy.clue) {
+      if forecast_of(ploy.clue, evening) is some(Forecast { hearers, guessers }) {
+        <span>"{hearers.size} would hear, in hall and {ploy.reach}"</span>
+        if not guessers.is_empty() { <b>"{guessers.size} would guess!"</b> }
+      } else if evening.has_tried(ploy.clue) {
         "Used"
       } else {
-        <span>"{hearers.size} would hear, in hall and {ploy.reach}"</span>
-        if guessers > 0 { <b>"{guessers} would guess!"</b> }
+        "In a moment"
       }
     </small>
   </button>
