@@ -1,5 +1,5 @@
 // Helpers for the page tests.
-import test_tabs { BrowserTab, open_tab, wait }
+import test_tabs { BoundingBox, BrowserTab, open_tab, wait }
 
 // The sound is turned off because it needs Chromium, where a long evening is slow to play.
 pub fn sit_down(number: Int) -> BrowserTab {
@@ -24,4 +24,12 @@ pub fn gather_a_crowd() -> BrowserTab {
   tab.click("Hum the anthem")
   wait(8s)
   tab
+}
+
+// Layout is rounded, so this allows half a pixel.
+pub fn encloses(outer: BoundingBox, inner: BoundingBox) -> Bool {
+  outer.x - 0.5 < inner.x
+    and outer.y - 0.5 < inner.y
+    and inner.x + inner.width < outer.x + outer.width + 0.5
+    and inner.y + inner.height < outer.y + outer.height + 0.5
 }

@@ -70,7 +70,7 @@ view Ladder(x: Int) {
 
 // This is drawn over the people, so that they pass behind the walls and the gallery's rail.
 pub view Frame() {
-  <g>
+  <g id="walls">
     <g stroke="#7a4a26" stroke-linecap="round">
       for post in 1..20 { <path d="M{west_wall + post * 32} 248v32" stroke-width="4"/> }
       <path d="M{west_wall} 246H{east_wall}" stroke-width="6"/>
