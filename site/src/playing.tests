@@ -1,5 +1,5 @@
 // Helpers for the page tests.
-import test_tabs { BoundingBox, BrowserTab, open_tab, wait }
+import test_tabs { BoundingBox, BrowserTab, css, open_tab, wait }
 
 // The sound is turned off because it needs Chromium, where a long evening is slow to play.
 pub fn sit_down(number: Int) -> BrowserTab {
@@ -32,4 +32,8 @@ pub fn encloses(outer: BoundingBox, inner: BoundingBox) -> Bool {
     and outer.y - 0.5 < inner.y
     and inner.x + inner.width < outer.x + outer.width + 0.5
     and inner.y + inner.height < outer.y + outer.height + 0.5
+}
+
+pub fn boxes_of(tab: BrowserTab, selector: Str) -> List<BoundingBox> {
+  if tab.count(css(selector)) == 0 { [] } else { tab.bounding_boxes(css(selector)) }
 }

@@ -1,7 +1,15 @@
-import test_tabs { css, wait }
-import ../playing { encloses, sit_down }
+import test_tabs { BrowserTab, css, wait }
+import ../playing { boxes_of, encloses, sit_down }
 
 with test_tabs
+
+// A figure leans, which makes its own box much larger than its drawing. So this measures its
+// shapes.
+fn is_inside_frame(tab: BrowserTab, figures: Str) -> Bool {
+  frame = tab.bounding_box(css("#picture svg"))
+  shapes = boxes_of(tab, "{figures} :is(path, circle, ellipse)")
+  shapes.all(shape => encloses(frame, shape))
+}
 
 test "witnesses who are caught in the doorways are drawn whole" {
   set_time_limit(120s)
@@ -16,7 +24,7 @@ test "witnesses who are caught in the doorways are drawn whole" {
   expect tab.texts(css("#score")) == ["260"]
   for witness in ["#servant-cook", "#servant-innkeeper"] {
     expect tab.count(css("#walls ~ {witness}")) == 1
-    expect encloses(tab.bounding_box(css("#picture svg")), tab.bounding_box(css(witness)))
+    expect is_inside_frame(tab, witness)
   }
 }
 
@@ -26,5 +34,52 @@ test "at midnight Mr. Grubb stands beside the King, and not in front" {
   wait(122s)
   expect tab.texts(css("#score")) == ["0"]
   (king, grubb) = (tab.bounding_box(css("#stranger")), tab.bounding_box(css("#servant-innkeeper")))
-  expect not grubb.overlaps(king) and encloses(tab.bounding_box(css("#picture svg")), grubb)
+  expect not grubb.overlaps(king) and is_inside_frame(tab, "#servant-innkeeper")
+}
+
+// Each key is pressed at its tick, and Space at the last.
+data Play { number: Int, keys: List<(Int, Text)> = [], ends_at: Int }
+
+const endings: List<Play> = [
+  // All seven are on one side of the King.
+  Play { number: 511, keys: [(304, "2"), (345, "3"), (413, "1")], ends_at: 880 },
+  // Four on one side are caught mid-insult.
+  Play { number: 349, keys: [(398, "2")], ends_at: 408 },
+  Play { number: 291, keys: [(199, "2")], ends_at: 252 },
+  // Everybody is groveling at midnight.
+  Play { number: 600, keys: [(131, "1"), (185, "2"), (261, "3")], ends_at: 1200 },
+]
+
+fn measure_the_picture(play: Play) {
+  tab = sit_down(play.number)
+  wait(50ms)
+  var now = 0
+  for (at, key) in play.keys + [(play.ends_at, "space")] {
+    wait(100ms * (at - now))
+    tab.press(key)
+    now = at
+  }
+
+  wait(2s)
+  king = if play.ends_at < 1200 { "#majesty" } else { "#stranger" }
+  frame = tab.bounding_box(css("#picture svg"))
+  expect encloses(frame, tab.bounding_box(css(king))) and tab.count(css("{king} ~ *")) == 0
+
+  in_view = if play.ends_at < 1200 { tab.count(css("article.witness")) } else { 7 }
+  expect tab.count(css("#walls ~ .servant")) == in_view
+  expect is_inside_frame(tab, "#walls ~ .servant")
+  for bubble in boxes_of(tab, ".bubble rect") {
+    expect frame.x < bubble.x and bubble.x + bubble.width < frame.x + frame.width
+    expect not bubble.overlaps(tab.bounding_box(css(king)))
+  }
+}
+
+test "the most crowded endings show everybody whole, and nothing is drawn over the King" {
+  set_time_limit(120s)
+  measure_the_picture(each(endings))
+}
+
+test "a reveal as people hurry in shows them whole, and nothing is drawn over the King" {
+  set_time_limit(120s)
+  measure_the_picture(Play { number: each(1..=6), keys: [(4, each("1", "2"))], ends_at: 20 })
 }
