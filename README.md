@@ -44,6 +44,10 @@ The brief is silent on these, so they stay as they were built.
 - **P** pauses. There's a button for everything too. At midnight it's too late, and you score nothing.
   If the device stalls, the clock doesn't make up the lost time.
 
+The last picture has every witness inside its frame and in front of the walls, and nothing covers the
+King in either ending. People shuffle apart for it, and if more than four are on one side of the hall,
+those nearest the King cross to the other. Those in the gallery stay behind its rail.
+
 Afterward a chart shows what every other moment would have scored, with the same ploys. An address
 such as `?evening=3` always gives the same evening. The browser keeps your best score.
 
@@ -124,6 +128,8 @@ No rule is left to a check at run time.
 - **That things do happen:** the staff move and commit slights, each accident happens once, clues get
   passed on, a ploy brings people to look, someone who guesses makes amends for everything, moves are
   allowed once the player has settled, and a reveal's score gets saved.
+- **The last picture.** Where people stand is checked at every moment of generated evenings. The
+  drawings themselves are measured in Chromium, for 18 endings.
 - Where the walls and ladders divide the rooms, and what the chart says other moments would score.
 - The clock's pace. How long to wait after a late timer is tested apart from the page, since a page
   test's timers are never late. The two together were timed by hand.

@@ -4,37 +4,80 @@ import ../words/chatter
 import ../words/speech { Speech, Tone }
 import ./layout { Point }
 import ./lettering
-import ./staging { Item }
+import ./staging { Item, Zone }
 
 const line_height = 18
+const longest_line = 24
+const most_padding = 24
+const least_padding = 8
 
-data Bubble { name: Text, tone: Tone, lines: List<Text>, speaker: Point }
+data Bubble {
+  name: Text,
+  tone: Tone,
+  text: Text,
+  speaker: Point,
+  zone: Zone,
+  lines: List<Text>,
+  padding: Int = most_padding,
+}
 
 fn Bubble.width(self) -> Int {
-  (@lines.map(line => line.char_count()).max() else 0) * 15 / 2 + 24
+  (@lines.map(line => line.char_count()).max() else 0) * 15 / 2 + @padding
 }
 
 fn bubbles_in(evening: Evening) -> List<Bubble> {
-  line_limit = if evening.is_revealed { 10 } else { 24 }
-  var bubbles = List<Bubble>()
+  var remarks = List<(Text, Speech, Point)>()
   for i, speaker in staging.marks(evening) {
-    Speech { tone, text } = speech.speech_of(evening.staff[i], evening) else continue
-    lines = lettering.wrap_evenly(text, line_limit)
-    bubbles.push(Bubble { name: evening.staff[i].who.name, tone, lines, speaker })
+    said = speech.speech_of(evening.staff[i], evening) else continue
+    remarks.push((evening.staff[i].who.name, said, speaker))
   }
 
   if not evening.is_over() and evening.clue_on_show() is some(clue) {
-    lines = lettering.wrap_evenly(chatter.giveaway(clue), line_limit)
-    bubbles.push(Bubble { name: "king", tone: :hushed, lines, speaker: layout.king })
+    remarks.push(("king", Speech { tone: :hushed, text: chatter.giveaway(clue) }, layout.king))
+  }
+
+  line_limit = if evening.is_revealed { 10 } else { longest_line }
+  bubbles = remarks.map(((name, said, speaker)) => Bubble {
+    name,
+    tone: said.tone,
+    text: said.text,
+    speaker,
+    zone: if evening.is_revealed { staging.side_of(speaker) } else { staging.floor_of(speaker) },
+    lines: lettering.wrap_evenly(said.text, line_limit),
+  })
+
+  squeezed(bubbles, line_limit)
+}
+
+// Where a zone is too crowded, its bubbles grow narrower and taller. The lettering keeps its size.
+fn squeezed(take bubbles: List<Bubble>, line_limit: Int) -> List<Bubble> {
+  for squeeze in 1..longest_line {
+    crowded = bubbles.map(bubble => bubble.zone).filter(zone => is_crowded(zone, bubbles))
+    if crowded.is_empty() { break }
+    for edit bubble in bubbles {
+      if not crowded.has(bubble.zone) { continue }
+      bubble.lines = lettering.wrap_evenly(bubble.text, max(1, line_limit - squeeze))
+      bubble.padding = max(least_padding, most_padding - squeeze)
+    }
   }
 
   bubbles
 }
 
+fn is_crowded(zone: Zone, bubbles: [Bubble]) -> Bool {
+  widths = bubbles.filter(bubble => bubble.zone == zone).map(bubble => bubble.width())
+  lettering.room_needed(widths) > zone.right - zone.left
+}
+
+fn centers_of(bubbles: [Bubble]) -> List<Int> {
+  staging.arrange(
+    bubbles.map(bubble => Item { at: bubble.speaker, width: bubble.width(), zone: bubble.zone })
+  )
+}
+
 pub view Bubbles(evening: Evening) {
   bubbles = bubbles_in(evening)
-  items = bubbles.map(bubble => Item { at: bubble.speaker, width: bubble.width() })
-  centers = staging.arrange(items, evening.is_revealed)
+  centers = centers_of(bubbles)
 
   <g>
     for i, bubble in bubbles key bubble.name { <Balloon bubble={bubble} center={centers[i]}/> }

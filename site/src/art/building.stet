@@ -68,21 +68,27 @@ view Ladder(x: Int) {
   </g>
 }
 
-// This is drawn over the people, so that they pass behind the walls and the gallery's rail.
+// These divide the hall and the gallery from the other rooms.
+pub view Walls() {
+  <g id="walls" fill={timber}>
+    for x in [west_wall, east_wall] {
+      <rect x={x - 5} y={ceiling} width="10" height="436"/>
+      <path d="M{x - 26} {ceiling}h52l-21 40h-10zM{x - 26} 294h52l-21 44h-10z"/>
+    }
+  </g>
+}
+
+// This is drawn over the people, so that they stand behind the gallery's rail.
 pub view Frame() {
-  <g id="walls">
+  <g>
     <g stroke="#7a4a26" stroke-linecap="round">
       for post in 1..20 { <path d="M{west_wall + post * 32} 248v32" stroke-width="4"/> }
-      <path d="M{west_wall} 246H{east_wall}" stroke-width="6"/>
+      <path d="M{west_wall + 5} 246H{east_wall - 5}" stroke-width="6" stroke-linecap="butt"/>
     </g>
     <g fill={timber}>
       <rect x="88" y={upper_floor} width="1224" height="15"/>
       <rect x="2" y={ceiling} width="16" height="436"/>
       <rect x="1382" y={ceiling} width="16" height="436"/>
-      for x in [west_wall, east_wall] {
-        <rect x={x - 5} y={ceiling} width="10" height="436"/>
-        <path d="M{x - 26} {ceiling}h52l-21 40h-10zM{x - 26} 294h52l-21 44h-10z"/>
-      }
     </g>
     <rect x="-2000" y={ground} width="5400" height="900" fill="#1c1420"/>
     <rect x="0" y={ground} width="1400" height="26" fill={timber}/>

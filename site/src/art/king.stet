@@ -101,14 +101,20 @@ view Sparkle(x: Int, y: Int) {
   </g>
 }
 
-// He's up on the table, and the cloak is still in the air.
-pub view Majesty() {
-  <g id="majesty" class="inked" transform="translate({king.x} {king.y})">
+// It's still in the air.
+pub view Cloak() {
+  <g class="inked" transform="translate({king.x} {king.y})">
     <path
       class="flung"
       d="M40-196q30-34 74-22l-6 10l14 6l-10 8l10 10l-14 3l4 13q-40-4-72-28z"
       fill={sackcloth}
     />
+  </g>
+}
+
+// He's up on the table.
+pub view Majesty() {
+  <g id="majesty" class="inked" transform="translate({king.x} {king.y})">
     <path d="M-46-54h92v9h-8l3 45h-8l-4-45h-58l-4 45h-8l3-45h-8z" fill="#8a5a30"/>
     <g class="rising">
       <path d="M-18-142Q-60-110-58-62q58 12 116 0Q60-110 18-142z" fill="#b3202c"/>

@@ -11,9 +11,16 @@ const margin = (width - inn.floor_length) / 2
 pub const west_wall = margin + inn.west_wall
 pub const east_wall = margin + inn.east_wall
 
+pub data Stretch { left: Int, right: Int }
+
+// The last picture shows only this much of the inn's width.
+pub const close_up = Stretch { left: west_wall - 24, right: east_wall + 24 }
+
 pub data Point { x: Int, y: Int }
 
 pub fn Point.is_upstairs(self) -> Bool { @y < (ground + upper_floor) / 2 }
+
+pub fn Point.is_in_hall(self) -> Bool { west_wall < @x < east_wall and not @is_upstairs() }
 
 pub const king = Point { x: 700, y: ground }
 pub const duke = Point { x: 1158, y: ground }

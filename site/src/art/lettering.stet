@@ -24,7 +24,10 @@ pub fn wrap_evenly(text: Str, limit: Int) -> List<Text> {
 
 pub data Span { center: Int, width: Int }
 
-const gap = 4
+pub const gap = 4
+
+// How long a row of labels is, once they've been spread out.
+pub fn room_needed(widths: [Int]) -> Int { widths.sum(width => 2 * width.ceil_div(2) + gap) - gap }
 
 // Returns new centers for a row of labels that's sorted from left to right. They don't overlap, and
 // they stay between `left` and `right` if there's room.

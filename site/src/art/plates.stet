@@ -11,10 +11,10 @@ pub view Plates(evening: Evening) {
   items = List.filled_by(marks.size, i => Item {
     at: marks[i],
     width: width_of(evening.staff[i]),
-    may_pass_king: true,
+    zone: if evening.is_revealed { staging.room_of(marks[i]) } else { staging.floor_of(marks[i]) },
   })
 
-  centers = staging.arrange(items, evening.is_revealed)
+  centers = staging.arrange(items)
 
   <g>
     for i, servant in evening.staff key servant.who {

@@ -4,21 +4,26 @@ import ../rules/errands
 import ../rules/inn { Room }
 import ../rules/servant { Servant }
 import ./faces { Mood }
-import ./layout
+import ./layout { Point }
 import ./props { Prop }
 
 pub type Stance = standing | walking | jeering | bowing | peering | kneeling | recoiling
 
 pub data Pose { stance: Stance, mood: Mood, prop: Prop, faces_left: Bool }
 
-pub fn pose_of(servant: Servant, is_revealed: Bool) -> Pose {
+// They're drawn at `mark`, which in the last picture may be across the King from their place.
+pub fn pose_of(servant: Servant, mark: Point, is_revealed: Bool) -> Pose {
   prop = prop_of(servant)
   if is_revealed and servant.sees_king() {
-    faces_left = layout.point_of(servant.place).x > layout.king.x
-    return Pose { stance: :recoiling, mood: :aghast, prop, faces_left }
+    return Pose { stance: :recoiling, mood: :aghast, prop, faces_left: mark.x > layout.king.x }
   }
 
-  Pose { stance: stance_of(servant), mood: mood_of(servant), prop, faces_left: faces_left(servant) }
+  Pose {
+    stance: stance_of(servant),
+    mood: mood_of(servant),
+    prop,
+    faces_left: faces_left(servant, mark),
+  }
 }
 
 fn stance_of(servant: Servant) -> Stance {
@@ -67,10 +72,10 @@ table tool_of(who: Who) -> Prop {
 }
 
 // They look where they're going, or else at whatever matters most in the room.
-fn faces_left(servant: Servant) -> Bool {
+fn faces_left(servant: Servant, mark: Point) -> Bool {
   x = layout.point_of(servant.place).x
   goal = errands.place_of(servant.errand, servant.who) else servant.place
-  if goal == servant.place { return x > center_of_attention(servant.room()) }
+  if goal == servant.place { return mark.x > center_of_attention(servant.room()) }
   ahead = layout.point_of(inn.step_toward(servant.place, goal, 1)).x
   if ahead == x { x > layout.king.x } else { ahead < x }
 }

@@ -1,38 +1,55 @@
 // Keeps people and their labels from hiding one another.
 import ../rules/evening { Evening }
-import ./layout { Point, east_wall, king, west_wall }
+import ./layout { Point, close_up, east_wall, king, west_wall }
 import ./lettering { Span }
 
-// Something that's this wide, and belongs with whoever stands at this point.
-pub data Item { at: Point, width: Int, may_pass_king: Bool = false }
+// The King's outstretched arms reach this far to each side.
+const royal_reach = 68
+
+// A startled servant reaches this far behind their feet, and this far in front.
+const back_reach = 66
+const front_reach = 48
+
+// One side of the hall has room for this many faces.
+const side_capacity = 4
 
 // A stretch of one floor, in which things make way for each other.
-data Zone { is_upstairs: Bool, left: Int, right: Int }
+pub data Zone { is_upstairs: Bool, left: Int, right: Int }
 
-// The tableau shows only the middle of the inn, and nothing may cover the King there.
-fn zone_of(item: Item, is_revealed: Bool) -> Zone {
-  at = item.at
-  (left, right) = if not is_revealed {
-    (0, layout.width)
-  } else if at.x <= west_wall {
-    (0, west_wall)
+// Something that's this wide, and belongs with whoever stands at this point.
+pub data Item { at: Point, width: Int, zone: Zone }
+
+pub fn floor_of(at: Point) -> Zone {
+  Zone { is_upstairs: at.is_upstairs(), left: 0, right: layout.width }
+}
+
+// The hall and the gallery get all of the close-up, and the other rooms get what's outside it.
+pub fn room_of(at: Point) -> Zone {
+  (left, right) = if at.x <= west_wall {
+    (0, close_up.left)
   } else if at.x >= east_wall {
-    (east_wall, layout.width)
-  } else if at.is_upstairs() or item.may_pass_king {
-    (west_wall, east_wall)
-  } else if at.x < king.x {
-    (west_wall, king.x - 56)
+    (close_up.right, layout.width)
   } else {
-    (king.x + 56, east_wall)
+    (close_up.left + 2, close_up.right - 2)
   }
 
-  Zone { is_upstairs: at.is_upstairs(), left, right }
+  Zone { ..floor_of(at), left, right }
+}
+
+// This is the room, except that the hall is split in two, to leave the King clear.
+pub fn side_of(at: Point) -> Zone {
+  if not at.is_in_hall() { return room_of(at) }
+  if at.x < king.x {
+    Zone { ..room_of(at), right: king.x - royal_reach }
+  } else {
+    Zone { ..room_of(at), left: king.x + royal_reach }
+  }
 }
 
 // Returns where the center of each item should go.
-pub fn arrange(items: [Item], is_revealed: Bool) -> List<Int> {
+pub fn arrange(items: [Item]) -> List<Int> {
   var rows = Map<Zone, List<Int>>()
-  for i, item in items { rows.get_or_insert(zone_of(item, is_revealed), []).push(i) }
+  for i, item in items { rows.get_or_insert(item.zone, []).push(i) }
 
   var centers = List.filled(items.size, 0)
   for zone, row in rows {
@@ -46,17 +63,39 @@ pub fn arrange(items: [Item], is_revealed: Bool) -> List<Int> {
   centers
 }
 
-// Where to draw each servant. For the tableau they shuffle apart, so that every face shows.
+// Where to draw each servant. For the last picture they shuffle apart, so that every face shows.
 pub fn marks(evening: Evening) -> List<Point> {
-  points = evening.staff.map(servant => layout.point_of(servant.place))
-  if not evening.is_revealed { return points }
-  centers = arrange(points.map(at => Item { at, width: elbow_room(at, points) }), true)
+  places = evening.staff.map(servant => layout.point_of(servant.place))
+  if not evening.is_over() { return places }
+  points = shared_out(places)
+  centers = arrange(points.map(at => standing_at(at, points, evening.is_revealed)))
   List.filled_by(points.size, i => Point { x: centers[i], y: points[i].y })
 }
 
-// A crowd squeezes together, since a witness mustn't be pushed through a wall.
-fn elbow_room(at: Point, everyone: [Point]) -> Int {
-  zone = zone_of(Item { at, width: 0 }, true)
-  crowd = everyone.count(other => zone_of(Item { at: other, width: 0 }, true) == zone)
-  min(72, (zone.right - zone.left) / crowd - 6)
+// If one side of the hall is too full, those nearest the King cross to his other side.
+fn shared_out(take points: List<Point>) -> List<Point> {
+  in_hall = List
+    .filled_by(points.size, i => i)
+    .filter(i => points[i].is_in_hall())
+    .sorted_by(i => points[i].x)
+  for from_west, i in in_hall {
+    if from_west >= side_capacity {
+      points[i].x = max(points[i].x, king.x)
+    } else if in_hall.size - from_west > side_capacity {
+      points[i].x = min(points[i].x, king.x - 1)
+    }
+  }
+
+  points
+}
+
+// A crowd squeezes together, and those at its ends keep their whole reach inside the zone.
+fn standing_at(at: Point, everyone: [Point], is_revealed: Bool) -> Item {
+  zone = side_of(at)
+  toward_king = if at.is_in_hall() and is_revealed { front_reach } else { back_reach }
+  (west, east) = if at.x < king.x { (back_reach, toward_king) } else { (toward_king, back_reach) }
+  (first, last) = (zone.left + west, zone.right - east)
+  neighbors = everyone.count(other => side_of(other) == zone) - 1
+  half = if neighbors == 0 { 36 } else { min(36, ((last - first) / neighbors - lettering.gap) / 2) }
+  Item { at, width: 2 * half, zone: Zone { ..zone, left: first - half, right: last + half } }
 }

@@ -1,5 +1,6 @@
 // The frozen tableau in its frame, with a caption for everyone.
 import browser
+import ../art/layout { close_up }
 import ../art/scene { Scene }
 import ../game
 import ../rules/evening { Evening, EveningNumber }
@@ -22,7 +23,11 @@ pub view Ending(evening: Evening) {
   <div class="ending" class.revealed={evening.is_revealed}>
     <div class="middle">
       <div id="picture" class="frame">
-        <svg viewBox="356 76 688 474" role="img" aria-label="The hall and the gallery, frozen">
+        <svg
+          viewBox="{close_up.left} 76 {close_up.right - close_up.left} 474"
+          role="img"
+          aria-label="The hall and the gallery, frozen"
+        >
           <Scene evening={evening}/>
         </svg>
       </div>
