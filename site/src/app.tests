@@ -231,7 +231,8 @@ test "a best score doesn't push the top bar off a phone's screen" {
 test "no screen is wider than its window, even with the longest best score" {
   set_time_limit(120s)
   tab = open_tab("/?evening=3")
-  tab.resize(each(320, 360, 641, 761, 1001), 640)
+  (width, height) = (each(320, 360, 641, 761, 1001), each(640, 800))
+  tab.resize(width, height)
   tab.store(:local, "king-orders-soup", `{"best_score":1000,"is_muted":true}`)
   expect tab.is_visible("Best: 1000") and not tab.overflows_horizontally(css("html"))
   for button in ["Ask for a table", "Pause", "Throw off the cloak", "Copy a link to it"] {

@@ -1,4 +1,4 @@
-import test_tabs { BoundingBox, BrowserTab, css, open_tab, wait }
+import test_tabs { BoundingBox, BrowserTab, css, open_blank_tab, open_tab, wait }
 import ../playing { boxes_of, encloses, sit_down }
 
 with test_tabs
@@ -12,6 +12,13 @@ fn window_of(width: Int, height: Int) -> BoundingBox {
   BoundingBox { x: 0.0, y: 0.0, width: F64(width), height: F64(height) }
 }
 
+// These are 640 units across, and their walls' brackets stick out 26 more on each side.
+fn hall_and_gallery(tab: BrowserTab) -> BoundingBox {
+  walls = tab.bounding_box(css("#walls"))
+  scale = walls.width / 692.0
+  BoundingBox { ..walls, x: walls.x + 26.0 * scale, width: 640.0 * scale }
+}
+
 // Everything that the player needs is in the window, and nothing is on top of anything else.
 fn expect_all_in_sight(tab: BrowserTab, window: BoundingBox) {
   buttons = tab.bounding_boxes(css(".controls button"))
@@ -23,15 +30,12 @@ fn expect_all_in_sight(tab: BrowserTab, window: BoundingBox) {
   }
 
   for i, button in [".ploy:nth-child(1)", ".ploy:nth-child(2)", ".ploy:nth-child(3)", ".reveal"] {
-    expect boxes_of(tab, "{button} :is(strong, small, span, b)")
+    expect boxes_of(tab, "{button} :is(strong, small, small *, #stakes)")
       .all(words => encloses(buttons[i], words))
   }
 
-  // The walls run from the gallery's ceiling to the hall's floor, and are 692 units across.
-  walls = tab.bounding_box(css("#walls"))
-  scale = walls.width / 692.0
-  rooms = BoundingBox { ..walls, x: walls.x + 26.0 * scale, width: 640.0 * scale }
-  expect encloses(stage, rooms) and scale > least_scale - 0.0001
+  rooms = hall_and_gallery(tab)
+  expect encloses(stage, rooms) and rooms.width / 640.0 > least_scale - 0.0001
   expect not tab.overflows_horizontally(css("html"))
 }
 
@@ -66,4 +70,108 @@ test "turning the phone loses nothing, and leaves the King and the buttons in si
   wait(8s)
   tab.click("Throw off the cloak")
   expect tab.texts(css("#score")) == ["485"]
+}
+
+// These are on both sides of each width and height at which the layout changes.
+const widths: List<Int> = [
+  568, 640, 641, 760, 791, 792, 1000, 1001, 1013, 1014, 1059, 1064, 1184, 1185, 2000,
+]
+
+const heights: List<Int> = [320, 400, 483, 484, 509, 510, 537, 538, 540, 541, 567, 780]
+
+test "any window that's wider than it is tall shows all that the player needs" {
+  set_time_limit(480s)
+  tab = open_tab("/?evening=3")
+  tab.store(:local, "king-orders-soup", `{"best_score":1000,"is_muted":true}`)
+  shapes = widths.flat_map(
+    width => heights.filter(height => height < width).map(height => (width, height))
+  )
+  for (width, height) in shapes {
+    tab.resize(width, height)
+    expect encloses(window_of(width, height), tab.bounding_box("Ask for a table"))
+  }
+
+  // At 10:00 there are three digits at stake, three insults and two warnings.
+  tab.click("Ask for a table")
+  wait(64.05s)
+  tab.press("2")
+  wait(8s)
+  tab.press("p")
+  for (width, height) in shapes {
+    tab.resize(width, height)
+    expect_all_in_sight(tab, window_of(width, height))
+  }
+}
+
+test "an upright phone, or a window with room, has the buttons under the inn" {
+  set_time_limit(120s)
+  tab = sit_down(3)
+  for (width, height) in [
+    (320, 568), (600, 600), (792, 541), (1001, 538), (1014, 510), (1185, 484),
+  ] {
+    tab.resize(width, height)
+    stage = tab.bounding_box(css("#stage"))
+    expect stage.width == F64(width)
+      and tab.bounding_box(css(".controls")).y > stage.y + stage.height
+  }
+}
+
+test "the smallest phone shows every bubble, when the King and all seven speak in the hall" {
+  set_time_limit(120s)
+  tab = open_blank_tab()
+  tab.add_touch_screen()
+  tab.resize(568, 320)
+  tab.visit("/?evening=77")
+  tab.store(:local, "king-orders-soup", `{"best_score":1000,"is_muted":true}`)
+  tab.click("Ask for a table")
+  wait(35.55s)
+  tab.press("3")
+  wait(4.1s)
+  tab.press("1")
+  wait(1.2s)
+  tab.press("p")
+  wait(1s)
+  stage = tab.bounding_box(css("#stage"))
+  bubbles = tab.bounding_boxes(css(".bubble rect"))
+  expect bubbles.size == 8
+  for i, bubble in bubbles {
+    expect encloses(stage, bubble) and not bubbles[..i].any(other => other.overlaps(bubble))
+  }
+
+  expect_all_in_sight(tab, window_of(568, 320))
+}
+
+test "the King is in sight after any change of shape, however the page was scrolled" {
+  set_time_limit(120s)
+  tab = sit_down(3)
+  for (width, height) in [
+    (390, 844), (844, 390), (320, 568), (568, 320), (1000, 320), (1000, 480),
+  ] {
+    tab.resize(width, height)
+    wait(200ms)
+    king = tab.bounding_box(css("#stranger"))
+    expect encloses(window_of(width, height), king)
+    expect encloses(tab.bounding_box(css("#stage")), hall_and_gallery(tab))
+
+    // A swipe reaches the other rooms.
+    tab.scroll_by(css("#stage"), 2000.0, 0.0)
+    tab.scroll_by(css("main"), 0.0, 2000.0)
+    (stage, inn) = (tab.bounding_box(css("#stage")), tab.bounding_box(css("#stage > svg")))
+    expect inn.x + inn.width < stage.x + stage.width + 1.0
+  }
+}
+
+test "an evening begins with everything in sight, though the page was scrolled" {
+  set_time_limit(120s)
+  tab = open_tab("/?evening=3")
+  tab.resize(568, 320)
+  tab.click("Turn sound off")
+  for button in ["Ask for a table", "Replay this one"] {
+    tab.scroll_by(css("main"), 0.0, 90.0)
+    tab.click(button)
+    wait(1s)
+    expect_all_in_sight(tab, window_of(568, 320))
+    tab.click("Throw off the cloak")
+    wait(2s)
+  }
 }
