@@ -20,8 +20,6 @@ The brief is silent on these, so they stay as they were built.
   the peak. A replay, after the chart has shown the best moment, counts for the best score too.
 - **Should every rumor be seen?** Each person has one bubble, and a jeer, an apology or a gasp comes
   before a whisper. So about one rumor in ten has no "Psst!" as it's told. The cards still count it.
-- **Should a sideways phone show the buttons without scrolling?** They begin just below the screen.
-  Making room would shrink the speech bubbles until they couldn't be read.
 - **Should a reload keep the evening?** It loses the evening or its tableau, and keeps the best score.
 
 ## How to play
@@ -50,6 +48,18 @@ those nearest the King cross to the other. Those in the gallery stay behind its 
 
 Afterward a chart shows what every other moment would have scored, with the same ploys. An address
 such as `?evening=3` always gives the same evening. The browser keeps your best score.
+
+## On a sideways phone
+
+In any window that's wider than it is tall, from 568 by 320 up, "Ask for a table" is in sight when the
+page opens. During an evening, so are the clock, Pause, the hall and the gallery with their bubbles, the
+ploys with their forecasts, and the cloak's button with its stakes, and none covers another. The
+bubbles' lettering is at least 8.8 pixels, and those four buttons are at least 44 high.
+
+Where that doesn't fit with the buttons under the inn, they go in a column beside it. The title goes,
+the news and the cards are below, and the other rooms may need a swipe. A crowd's bubbles grow narrower
+and taller to stay in sight, so with five or more in the hall they can reach over the gallery's rail.
+Turning the phone loses nothing, and scrolls back to the King.
 
 ## Where the brief was silent
 
@@ -130,6 +140,9 @@ No rule is left to a check at run time.
   allowed once the player has settled, and a reveal's score gets saved.
 - **The last picture.** Where people stand is checked at every moment of generated evenings. The
   drawings themselves are measured in Chromium, for 18 endings.
+- **The sideways layout.** It's measured in Chromium on both sides of each size at which the layout
+  changes. Those sizes were found with Liberation Serif, and another font may want a few pixels more.
+  That bubbles stay in sight and apart is checked at every moment of generated evenings.
 - Where the walls and ladders divide the rooms, and what the chart says other moments would score.
 - The clock's pace. How long to wait after a late timer is tested apart from the page, since a page
   test's timers are never late. The two together were timed by hand.
@@ -145,6 +158,7 @@ In site/src:
 
 - rules/ is the game, with its claims, and has no vars or views. Start at evening.stet.
 - words/ has what everyone says, art/ draws the inn, and ui/ has the controls and the ending.
+  ui/screen.stet says which windows get the sideways layout.
 - game.stet and saved.stet hold the page's state. app.stet puts the page together, and has the claims
   about its handlers and tasks.
 

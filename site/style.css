@@ -103,6 +103,41 @@ kbd.shortcut, kbd.shortcut kbd {
   #stage > svg { width: 200vw; max-width: none; }
 }
 
+/* The inn has the window's whole height, with the clock and the buttons in a column beside it. */
+.sideways {
+  display: grid;
+  grid-template-columns: minmax(0, 1fr) clamp(10.5rem, min(100% - 384px, 33%), 17rem);
+  grid-template-rows: 4rem calc(min(100svh, 30rem) - 4rem);
+  align-content: start;
+}
+
+.sideways .desk { display: contents; }
+
+.sideways .theater {
+  grid-area: 1 / 1 / 3;
+  height: auto;
+  min-height: 0;
+  max-height: none;
+  container-type: size;
+}
+
+.sideways #stage { overflow-x: auto; scrollbar-width: none; }
+
+/* The inn is 1432 by 550. It's as large as it can be, with the 688 of its close-up all in sight. */
+.sideways #stage > svg {
+  width: min(100cqw * 1432 / 688, 100cqh * 1432 / 550);
+  min-width: 100%;
+  max-width: none;
+}
+
+/* From this width, the whole inn fits with lettering that's large enough. */
+@container (width >= 792px) {
+  .sideways #stage > svg { width: 100%; }
+}
+
+/* This stays on the roof, above the gallery's bubbles. */
+.sideways .paused { top: 2px; height: 2rem; min-height: 0; font-size: 1rem; white-space: nowrap; }
+
 /* Everything in the picture that has an outline shares this one. */
 .inked {
   stroke: var(--ink);

@@ -1,4 +1,5 @@
 // A game in which a disguised king endures an inn's service, and picks his moment to be recognized.
+import page
 import widgets/dialog
 import widgets/shortcuts { Command }
 import ./art/scene { Scene }
@@ -11,6 +12,7 @@ import ./ui/controls { Controls, Ploy }
 import ./ui/copying { BrowserCopier, Copier }
 import ./ui/ending { Ending }
 import ./ui/ledger { Ledger, Ticker }
+import ./ui/screen
 import ./ui/top_bar { TopBar }
 import ./ui/welcome { HowToPlay, Welcome }
 
@@ -67,6 +69,7 @@ view Page() {
   <main
     class="dark"
     class.still={game.is_paused or game.evening.is_over()}
+    class.sideways={screen.is_sideways and not game.evening.is_over()}
     on.keydown={press(event)}
   >
     <TopBar
@@ -95,14 +98,22 @@ view Inn() {
 }
 
 view Stage() {
-  // On a phone the inn is twice as wide as the screen, so this scrolls to the King. It's a tab stop
-  // so that the arrow keys can scroll it too.
+  // On a phone the inn is wider than its stage, so this scrolls to the King whenever the phone is
+  // turned. The stage is a tab stop so that the arrow keys can scroll it too.
   task center_on_king {
+    restart on screen.is_sideways
+
+    var centered_for: Int? = none
     loop {
       await next_draw()
-      (width, _) = Window.size()
-      Window.scroll("stage", width / 2, 0)
-      while Window.size().0 == width { await Window.wait_for(["resize"]) }
+      overhang = overhang_of_inn()
+      if overhang != centered_for {
+        Window.scroll("stage", overhang / 2, 0)
+        Window.scroll("html", 0, 0)
+        centered_for = overhang
+      }
+
+      await Window.wait_for(["resize"])
     }
   }
 
@@ -114,7 +125,7 @@ view Stage() {
         role="img"
         aria-label="The inn, cut away to show its six rooms"
       >
-        <Scene evening={game.evening}/>
+        <Scene evening={game.evening} is_close_up={screen.is_sideways}/>
       </svg>
     </div>
     if game.is_paused {
@@ -127,6 +138,17 @@ view Stage() {
       </button>
     }
   </div>
+}
+
+// How much wider the inn is than its stage, where it scrolls. On an upright phone it's two windows
+// wide. That isn't measured, since measuring would send every page test to Chromium.
+fn overhang_of_inn() -> Int {
+  if screen.is_sideways { width_of("#stage > svg") - width_of("#stage") } else { Window.size().0 }
+}
+
+fn width_of(selector: Str) -> Int {
+  box = page.rect(selector) else panic("the stage is drawn")
+  box.width.to_int() else panic("a width is finite")
 }
 
 view Help(on.close) {

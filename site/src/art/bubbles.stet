@@ -25,7 +25,12 @@ fn Bubble.width(self) -> Int {
   (@lines.map(line => line.char_count()).max() else 0) * 15 / 2 + @padding
 }
 
-fn bubbles_in(evening: Evening) -> List<Bubble> {
+fn zone_of(speaker: Point, evening: Evening, is_close_up: Bool) -> Zone {
+  if evening.is_revealed { return staging.side_of(speaker) }
+  if is_close_up { staging.room_of(speaker) } else { staging.floor_of(speaker) }
+}
+
+fn bubbles_in(evening: Evening, is_close_up: Bool) -> List<Bubble> {
   var remarks = List<(Text, Speech, Point)>()
   for i, speaker in staging.marks(evening) {
     said = speech.speech_of(evening.staff[i], evening) else continue
@@ -42,7 +47,7 @@ fn bubbles_in(evening: Evening) -> List<Bubble> {
     tone: said.tone,
     text: said.text,
     speaker,
-    zone: if evening.is_revealed { staging.side_of(speaker) } else { staging.floor_of(speaker) },
+    zone: zone_of(speaker, evening, is_close_up),
     lines: lettering.wrap_evenly(said.text, line_limit),
   })
 
@@ -70,13 +75,15 @@ fn is_crowded(zone: Zone, bubbles: [Bubble]) -> Bool {
 }
 
 fn centers_of(bubbles: [Bubble]) -> List<Int> {
-  staging.arrange(
-    bubbles.map(bubble => Item { at: bubble.speaker, width: bubble.width(), zone: bubble.zone })
-  )
+  staging.arrange(bubbles.map(bubble => Item {
+    at: bubble.speaker,
+    width: bubble.width(),
+    zone: bubble.zone,
+  }))
 }
 
-pub view Bubbles(evening: Evening) {
-  bubbles = bubbles_in(evening)
+pub view Bubbles(evening: Evening, is_close_up: Bool) {
+  bubbles = bubbles_in(evening, is_close_up)
   centers = centers_of(bubbles)
 
   <g>

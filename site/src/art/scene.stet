@@ -12,7 +12,8 @@ import ./plates { Plates }
 import ./poses
 import ./staging
 
-pub view Scene(evening: Evening) {
+// In a close-up, the rooms beside the hall and the gallery may be out of sight.
+pub view Scene(evening: Evening, is_close_up: Bool = false) {
   marks = staging.marks(evening)
 
   // People pass behind the walls, but in the last picture those in view of the King stand before
@@ -35,7 +36,7 @@ pub view Scene(evening: Evening) {
     <People staff={in_front} marks={marks} evening={evening}/>
     <Frame/>
     <Plates evening={evening}/>
-    <Bubbles evening={evening}/>
+    <Bubbles evening={evening} is_close_up={is_close_up}/>
     if evening.is_revealed {
       <Majesty/>
     } else if evening.is_over() {

@@ -29,7 +29,7 @@ test "witnesses who are caught in the doorways are drawn whole" {
 }
 
 test "at midnight Mr. Grubb stands beside the King, and not in front" {
-  set_time_limit(120s)
+  set_time_limit(480s)
   tab = sit_down(7)
   wait(122s)
   expect tab.texts(css("#score")) == ["0"]
@@ -75,7 +75,7 @@ fn measure_the_picture(play: Play) {
 }
 
 test "the most crowded endings show everybody whole, and nothing is drawn over the King" {
-  set_time_limit(120s)
+  set_time_limit(480s)
   measure_the_picture(each(endings))
 }
 

@@ -63,6 +63,11 @@ small {
   font-variant-numeric: lining-nums tabular-nums;
 }
 
+/* A ploy is at its narrowest here, and a third line of forecast would hang out of it. */
+@media (1000px < width <= 1058px) {
+  .ploy small { font-size: 0.75rem; }
+}
+
 @media (max-width: 1000px) {
   .controls { grid-template-columns: repeat(3, 1fr); }
   .reveal { grid-column: 1 / -1; order: -1; }
@@ -73,3 +78,28 @@ small {
   .ploy small { font-size: 0.78rem; }
   .ploy :global(svg), strong :global(kbd) { display: none; }
 }
+
+:global(.sideways) .controls {
+  grid-area: 2 / 2;
+  grid-template: repeat(4, minmax(44px, 1fr)) / minmax(0, 1fr);
+  gap: 0.25rem;
+  padding: 0 0.25rem 0.25rem;
+}
+
+:global(.sideways) button { min-height: 0; padding: 0 0.4rem; font-size: 0.9rem; line-height: 1.15; }
+:global(.sideways) button small { font-size: 0.75rem; line-height: 1.1; }
+:global(.sideways) button :global(:is(svg, kbd)) { display: none; }
+:global(.sideways) .ploy { grid-template-rows: auto minmax(1.7rem, auto); align-content: center; gap: 0; }
+
+/* The name has a line to itself, with the witnesses and the stakes under it. */
+:global(.sideways) .reveal {
+  display: grid;
+  grid-template: auto minmax(1.7rem, auto) / 1fr auto;
+  align-content: center;
+  gap: 0 0.25rem;
+  order: 0;
+}
+
+:global(.sideways) .reveal > span:first-of-type { display: contents; }
+:global(.sideways) .reveal strong { grid-column: 1 / -1; font-size: 1rem; }
+:global(.sideways) #stakes { font-size: 1.6rem; line-height: 1; }

@@ -77,3 +77,5 @@ i {
 @media (max-width: 640px) {
   .ticker { display: grid; place-items: center; min-height: 2.5em; font-size: 0.95rem; }
 }
+
+:global(.sideways) .ticker, :global(.sideways) .ledger { grid-column: 1 / -1; padding: 0.4rem 0.5rem; }

@@ -43,3 +43,15 @@ small { color: var(--faded); }
   h1 { font-size: 1.25rem; line-height: 1.05; white-space: normal; }
   .clock { grid-area: 2 / 1 / 3 / 3; }
 }
+
+:global(.sideways) header {
+  grid-area: 1 / 2;
+  grid-template-columns: minmax(0, 1fr);
+  padding: 0 0.25rem;
+}
+
+/* Only a screen reader gets the title. */
+:global(.sideways) h1 { position: absolute; width: 1px; height: 1px; overflow: hidden; clip-path: inset(50%); }
+:global(.sideways) .clock { grid-area: auto; padding-inline-end: 0.25rem; line-height: 1.2; }
+:global(.sideways) #best { margin-inline: 0.25rem auto; font-size: 0.8rem; }
+:global(.sideways) .tools button { width: 2.25rem; min-width: 0; height: 2.25rem; min-height: 0; }

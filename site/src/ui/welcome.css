@@ -51,3 +51,12 @@ h2 {
 @media (max-width: 1000px) {
   .welcome { grid-template-columns: 1fr; }
 }
+
+:global(.sideways) .welcome { display: contents; }
+:global(.sideways) .welcome .how-to-play { grid-column: 1 / -1; padding: 1rem; }
+:global(.sideways) .pitch { grid-area: 2 / 2; align-self: center; padding: 0 0.6rem; }
+:global(.sideways) .pitch p { font-size: 1.05rem; }
+
+@media (width < 1064px) {
+  :global(.sideways) .pitch small { display: block; }
+}
