@@ -12,16 +12,6 @@ only been tried in Chromium.
     stet prove
     stet release        # writes the site to site/dist
 
-## Questions for the owner
-
-The brief is silent on these, so they stay as they were built.
-
-- **Should the cloak come off during a pause?** It can, so a player may pause over and over to find
-  the peak. A replay, after the chart has shown the best moment, counts for the best score too.
-- **Should every rumor be seen?** Each person has one bubble, and a jeer, an apology or a gasp comes
-  before a whisper. So about one rumor in ten has no "Psst!" as it's told. The cards still count it.
-- **Should a reload keep the evening?** It loses the evening or its tableau, and keeps the best score.
-
 ## How to play
 
 - **Space** throws off the cloak. Only people in the bright hall and gallery see the crown. Each of
@@ -71,6 +61,11 @@ Turning the phone loses nothing, and scrolls back to the King.
   or guessed at that instant.
 - The King can't summon anybody, since only clues may change what the staff do. So a ploy is just a
   loud clue.
+- The cloak can come off during a pause, so a player may pause over and over to find the peak.
+- A replay counts for the best score, even after the chart has shown the best moment.
+- A rumor may go without a bubble. Each person has one, and a jeer, an apology or a gasp comes before
+  a whisper, so about one rumor in ten has no "Psst!" as it's told. The cards still count it.
+- A reload loses the evening or its tableau, and keeps the best score.
 
 ## The rules that it keeps
 
@@ -151,6 +146,9 @@ No rule is left to a check at run time.
 
 The drawings were checked by eye. The tunes play in tests without an error. A check by hand found that
 they don't clip and that the switch silences them, but nobody has listened to them.
+
+The owner has accepted five of these limits: the older copy that could be put back, the save lost between
+two tabs, the best score that a player can edit, the pace that's timed by hand, and the unheard tunes.
 
 ## The code
 
