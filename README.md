@@ -34,7 +34,8 @@ only been tried in Chromium.
 
 The last picture has every witness inside its frame and in front of the walls, and nothing covers the
 King in either ending. People shuffle apart for it, and if more than four are on one side of the hall,
-those nearest the King cross to the other. Those in the gallery stay behind its rail.
+those nearest the King cross to the other. In a crowd, arms and props can still overlap a neighbor. Those
+in the gallery stay behind its rail.
 
 Afterward a chart shows what every other moment would have scored, with the same ploys. An address
 such as `?evening=3` always gives the same evening. The browser keeps your best score.
