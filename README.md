@@ -35,10 +35,43 @@ only been tried in Chromium.
 The last picture has every witness inside its frame and in front of the walls, and nothing covers the
 King in either ending. People shuffle apart for it, and if more than four are on one side of the hall,
 those nearest the King cross to the other. In a crowd, arms and props can still overlap a neighbor. Those
-in the gallery stay behind its rail.
+in the gallery stay behind its rail. Every bubble in it is whole: the frame grows taller if one needs
+the room, and people outside the frame have none.
 
 Afterward a chart shows what every other moment would have scored, with the same ploys. An address
 such as `?evening=3` always gives the same evening. The browser keeps your best score.
+
+## Grudges
+
+A grudge is a set evening, with a demand that the reveal must meet.
+
+| No. | Name | Evening | Ploys | Closes | Demand | Gold |
+|-|-|-|-|-|-|-|
+| 1 | The horse | 4 | all | midnight | Mr. Grubb sees the crown, having sold the horse and not made amends for it. | 650 |
+| 2 | Soup, at once | 164 | soup | 8:30 | At least six see the crown, including Big Bertha. | 400 |
+| 3 | Red-handed | 136 | anthem | midnight | At least four are caught mid-insult. | 600 |
+| 4 | Spare the boy | 144 | coin | 10:00 | Wat misses the crown, and everyone else sees it. | 425 |
+| 5 | None the wiser | 28 | all | midnight | At least 450 points, and nobody anywhere has guessed. | 650 |
+| 6 | Too late for sorry | 33 | all | midnight | At least five witnesses have guessed, and nobody anywhere has made amends. | 550 |
+| 7 | Full house | 199 | all | midnight | All seven see the crown, each with at least four slights standing. | 675 |
+
+- **Choosing.** "Grudges", on the welcome and every ending, lists them with their terms and your seals,
+  and offers an ordinary evening too. Choosing one shows its terms and waits for "Ask for a table".
+  `?grudge=2` opens that grudge, and wins over `evening`. Any value but 1 to 7 is ignored.
+- **Playing.** Until closing, a grudge plays exactly as its ordinary evening does. Closing time takes
+  midnight's place in every rule and all the words, at the same pace. A barred ploy says "Not tonight",
+  and its key does nothing, even during a pause. The demand stays in sight, and the cloak's button says
+  which seal it would earn now. Neither pushes anything else off a phone's screen.
+- **Seals.** Meeting the demand earns a red wax seal, or a gold one if the score also reaches the gold
+  mark. They differ in shape and emblem too. Otherwise the ending says each part that failed. The score
+  and the best score work as usual. The browser keeps each grudge's best seal. Ordinary evenings earn none.
+- **The chart** marks the moments that would have earned a seal with the same ploys. Its best chance is
+  the highest-scoring of those, and the earliest on a tie. If there are none, it says so.
+- **The hint.** An ending that's short of gold offers one, hidden until it's asked for. It names one ploy
+  and at least three minutes on the clock, or says that none is needed. Following it, anywhere in that
+  stretch, leaves an unbroken second in which the cloak earns gold.
+- **Going on.** "Replay this one" and the copied link keep the grudge. "Next grudge" opens the next
+  without a seal, wrapping round. With none left, the ending congratulates you.
 
 ## On a sideways phone
 
