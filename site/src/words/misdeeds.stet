@@ -47,7 +47,7 @@ pub table jeer(slight: Slight) -> Str {
 }
 
 pub table charge(slight: Slight) -> Str {
-  :drain           => "Seated the King by the drain"
+  :drain           => "Moved the King next to the drain"
   :chair_rent      => "Charged the King rent for his chair"
   :your_sort       => "Called the King “your sort”"
   :spoons          => "Searched the King for stolen spoons"

@@ -67,3 +67,6 @@ test "each slight's jeer, charge and apology tell of that slight, and of no othe
   expect Slight.all.filter(other => charge(other).contains(story.charge)) == [slight]
   expect Slight.all.filter(other => apology(other).contains(story.apology)) == [slight]
 }
+
+// This can happen at any hour, long after the King has sat down.
+expect charge(:drain) == "Moved the King next to the drain"
