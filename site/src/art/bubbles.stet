@@ -11,6 +11,9 @@ const longest_line = 24
 const most_padding = 24
 const least_padding = 8
 
+// A bubble's lower edge is this far above its speaker's feet.
+const lift = 150
+
 data Bubble {
   name: Text,
   tone: Tone,
@@ -25,14 +28,22 @@ fn Bubble.width(self) -> Int {
   (@lines.map(line => line.char_count()).max() else 0) * 15 / 2 + @padding
 }
 
+fn Bubble.height(self) -> Int { @lines.size * line_height + 12 }
+
 fn zone_of(speaker: Point, evening: Evening, is_close_up: Bool) -> Zone {
   if evening.is_revealed { return staging.side_of(speaker) }
-  if is_close_up { staging.room_of(speaker) } else { staging.floor_of(speaker) }
+  if is_close_up or evening.is_over() {
+    staging.room_of(speaker)
+  } else {
+    staging.floor_of(speaker)
+  }
 }
 
 fn bubbles_in(evening: Evening, is_close_up: Bool) -> List<Bubble> {
   var remarks = List<(Text, Speech, Point)>()
   for i, speaker in staging.marks(evening) {
+    // The last picture's frame would cut the bubble of anyone outside it.
+    if evening.is_over() and not evening.staff[i].sees_king() { continue }
     said = speech.speech_of(evening.staff[i], evening) else continue
     remarks.push((evening.staff[i].who.name, said, speaker))
   }
@@ -82,6 +93,12 @@ fn centers_of(bubbles: [Bubble]) -> List<Int> {
   }))
 }
 
+// The last picture begins just above the ceiling, or higher if a bubble needs the room.
+pub fn top_of_last_picture(evening: Evening) -> Int {
+  tops = bubbles_in(evening, false).map(bubble => bubble.speaker.y - lift - bubble.height())
+  min(layout.ceiling - 10, (tops.min() else layout.ceiling) - 4)
+}
+
 pub view Bubbles(evening: Evening, is_close_up: Bool) {
   bubbles = bubbles_in(evening, is_close_up)
   centers = centers_of(bubbles)
@@ -93,13 +110,13 @@ pub view Bubbles(evening: Evening, is_close_up: Bool) {
 
 view Balloon(bubble: Bubble, center: Int) {
   width = bubble.width()
-  height = bubble.lines.size * line_height + 12
+  height = bubble.height()
   tip = bubble.speaker.x - center
   root = tip.clamp(18 - width / 2, width / 2 - 18)
 
   <g
     class="bubble moving {bubble.tone.name}"
-    style.translate="{center}px {bubble.speaker.y - 150}px"
+    style.translate="{center}px {bubble.speaker.y - lift}px"
   >
     <g class="pop">
       <rect x={-width / 2} y={-height} width={width} height={height} rx="12"/>

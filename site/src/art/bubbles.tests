@@ -28,3 +28,37 @@ test "in a close-up, what's said in view of the King is in sight, and no bubble 
     evening.tick()
   }
 }
+
+fn expect_whole_in_frame(ending: Evening) {
+  bubbles = bubbles_in(ending, false)
+  top = top_of_last_picture(ending)
+  for i, center in centers_of(bubbles) {
+    (half, height) = (bubbles[i].width() / 2, 18 * bubbles[i].lines.size + 12)
+    expect 356 < center - half and center + half < 1044
+    expect 0 <= top < bubbles[i].speaker.y - 150 - height
+  }
+
+  speakers = ending.staff.filter(
+    servant => servant.sees_king() and speech.speech_of(servant, ending) is not none
+  )
+  expect bubbles.map(bubble => bubble.name) == speakers.map(servant => copy servant.who.name)
+}
+
+test "in the last picture, everyone in view has their say, and every bubble is inside the frame" (
+  number: EveningNumber,
+  first_ploy_at: Tick,
+) {
+  var evening = Evening(number)
+  while not evening.is_over() {
+    var revealed = copy evening
+    revealed.throw_off_cloak()
+    expect_whole_in_frame(revealed)
+    if evening.now >= first_ploy_at {
+      for ploy in Clue.all { evening.try_ploy(ploy) }
+    }
+
+    evening.tick()
+  }
+
+  expect_whole_in_frame(evening)
+}

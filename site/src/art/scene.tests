@@ -37,6 +37,17 @@ test "at midnight Mr. Grubb stands beside the King, and not in front" {
   expect not grubb.overlaps(king) and is_inside_frame(tab, "#servant-innkeeper")
 }
 
+test "the frame doesn't cut Mrs. Grubb's bubble in the gallery" {
+  set_time_limit(120s)
+  tab = sit_down(1)
+  wait(16.05s)
+  tab.press("space")
+  wait(2s)
+  expect tab.has_text(css("#picture"), "put—")
+  frame = tab.bounding_box(css("#picture svg"))
+  expect boxes_of(tab, ".bubble rect").all(bubble => encloses(frame, bubble))
+}
+
 // Each key is pressed at its tick, and Space at the last.
 data Play { number: Int, keys: List<(Int, Text)> = [], ends_at: Int }
 
@@ -70,6 +81,7 @@ fn measure_the_picture(play: Play) {
   expect is_inside_frame(tab, "#walls ~ .servant")
   for bubble in boxes_of(tab, ".bubble rect") {
     expect frame.x < bubble.x and bubble.x + bubble.width < frame.x + frame.width
+    expect frame.y < bubble.y
     expect not bubble.overlaps(tab.bounding_box(css(king)))
   }
 }

@@ -1,5 +1,6 @@
 // The frozen tableau in its frame, with a caption for everyone.
 import browser
+import ../art/bubbles
 import ../art/layout { close_up }
 import ../art/scene { Scene }
 import ../game
@@ -19,12 +20,13 @@ pub view Ending(evening: Evening) {
   }
 
   (left, right) = in_two_columns(evening)
+  top = bubbles.top_of_last_picture(evening)
 
   <div class="ending" class.revealed={evening.is_revealed}>
     <div class="middle">
       <div id="picture" class="frame">
         <svg
-          viewBox="{close_up.left} 76 {close_up.right - close_up.left} 474"
+          viewBox="{close_up.left} {top} {close_up.right - close_up.left} {550 - top}"
           role="img"
           aria-label="The hall and the gallery, frozen"
         >
