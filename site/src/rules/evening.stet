@@ -1,9 +1,10 @@
-// One evening at the inn, from seven o'clock until the cloak comes off or midnight strikes.
+// One evening at the inn, from seven o'clock until the cloak comes off or the inn closes.
 import random
 import ./cast { Who }
 import ./clock { Tick }
 import ./clues { Clue, Lead, Slip }
 import ./gossip
+import ./grudges { Grudge, Occasion }
 import ./servant { Servant }
 import ./slights { Slight }
 
@@ -15,12 +16,20 @@ pub const ploy_rest = 30
 
 pub type Evening {
   pub readonly number: EveningNumber,
+  // This is none on an ordinary evening.
+  pub readonly grudge: Grudge? = none,
   pub readonly now: Tick,
   pub readonly staff: List<Servant>,
   // This has the King's ploys so far, and all the evening's accidents, even those still to come.
   pub readonly slips: List<Slip>,
   pub readonly is_revealed: Bool,
 }
+  // A grudge is only ever played on its own evening, with its own ploys, and until its own closing.
+  claim if @grudge is some(grudge) {
+    @number == grudge.evening
+      and @now <= grudge.closes_at
+      and (every slip in @slips { not slip.clue.is_ploy or grudge.allows(slip.clue) })
+  }
   // Everybody is there, and nobody is there twice.
   claim @staff.size == Who.all.size
   claim every i, servant in @staff { Int(servant.who) == i }
@@ -47,7 +56,7 @@ pub type Evening {
   claim every method except [tick] { @now == old @now and identical(@staff, old @staff) }
   claim every method except [try_ploy] { @slips == old @slips }
   claim every method except [throw_off_cloak] { @is_revealed == old @is_revealed }
-  claim every method { @number == old @number }
+  claim every method { @number == old @number and @grudge == old @grudge }
 
 spec fn was_known_to_teller(lead: Lead, staff: [Servant]) -> Bool {
   :told(who) = lead.source else return true
@@ -57,6 +66,7 @@ spec fn was_known_to_teller(lead: Lead, staff: [Servant]) -> Bool {
 
 pub fn Evening.new(number: EveningNumber) -> Evening {
   claim result.number == number and result.now == 0 and not result.is_revealed
+  claim result.grudge is none
   claim every slip in result.slips { not slip.clue.is_ploy }
   claim every servant in result.staff {
     servant.conscience.misdeeds.is_empty() and servant.suspicion.leads.is_empty()
@@ -64,6 +74,20 @@ pub fn Evening.new(number: EveningNumber) -> Evening {
 
   staff = Who.all.map(who => Servant(who, number))
   Evening { number, now: 0, staff, slips: accidents_of(number), is_revealed: false }
+}
+
+pub fn Evening.of(occasion: Occasion) -> Evening {
+  claim result.occasion() == occasion
+  claim identical(Evening { ..result, grudge: none }, Evening(result.number))
+
+  match occasion {
+    :ordinary(number) => Evening(number)
+    :grudge(grudge) => Evening { ..Evening(grudge.evening), grudge }
+  }
+}
+
+pub fn Evening.occasion(self) -> Occasion {
+  if @grudge is some(grudge) { :grudge(grudge) } else { :ordinary(@number) }
 }
 
 // Each accident happens once, and they're spread through the evening.
@@ -80,10 +104,21 @@ fn accidents_of(number: EveningNumber) -> List<Slip> {
   slips
 }
 
-pub fn Evening.is_over(self) -> Bool {
-  claim result == (@is_revealed or @now >= clock.midnight)
+pub fn Evening.closes_at(self) -> Tick {
+  // These are the minutes after seven o'clock, at four ticks to a minute.
+  claim result == match @grudge {
+    some(:soup_at_once) => 90 * 4
+    some(:spare_the_boy) => 180 * 4
+    else => clock.midnight
+  }
 
-  @is_revealed or @now == clock.midnight
+  @grudge?.closes_at else clock.midnight
+}
+
+pub fn Evening.is_over(self) -> Bool {
+  claim result == (@is_revealed or @now >= @closes_at())
+
+  @is_revealed or @now == @closes_at()
 }
 
 pub fn Evening.tick(edit self) {
@@ -140,14 +175,25 @@ pub fn Evening.has_happened(self, slight: Slight) -> Bool {
 
 pub fn Evening.has_tried(self, ploy: Clue) -> Bool { @slips.any(slip => slip.clue == ploy) }
 
+pub fn Evening.allows(self, ploy: Clue) -> Bool {
+  claim result == match @grudge {
+    some(:soup_at_once) => ploy == :soup
+    some(:red_handed) => ploy == :anthem
+    some(:spare_the_boy) => ploy == :coin
+    else => true
+  }
+
+  @grudge?.allows(ploy) else true
+}
+
 pub fn Evening.can_try(self, ploy: Clue) -> Bool {
   // Each ploy works once, after a rest from the others, and an accident can't be staged.
   spec is_fresh = every slip in @slips { slip.clue != ploy }
   spec is_rested = every slip in @slips { not slip.clue.is_ploy or @now - slip.at >= ploy_rest }
-  claim result == (ploy.is_ploy and not @is_over() and is_fresh and is_rested)
+  claim result == (ploy.is_ploy and @allows(ploy) and not @is_over() and is_fresh and is_rested)
 
   is_resting = @slips.any(slip => slip.clue.is_ploy and @now < slip.at + ploy_rest)
-  ploy.is_ploy and not @is_over() and not @has_tried(ploy) and not is_resting
+  ploy.is_ploy and @allows(ploy) and not @is_over() and not @has_tried(ploy) and not is_resting
 }
 
 // A ploy is only a clue. It does nothing to anybody until they notice it.
@@ -159,11 +205,11 @@ pub fn Evening.try_ploy(edit self, ploy: Clue) {
   if @can_try(ploy) { @slips.push(Slip { clue: ploy, at: @now }) }
 }
 
-// After midnight, it's too late.
+// After closing, it's too late.
 pub fn Evening.throw_off_cloak(edit self) {
   claim identical(self, Evening {
     ..old self,
-    is_revealed: old @is_revealed or @now < clock.midnight,
+    is_revealed: old @is_revealed or @now < @closes_at(),
   })
 
   if not @is_over() { @is_revealed = true }

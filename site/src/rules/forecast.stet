@@ -1,5 +1,4 @@
 // What a ploy would do, if the King tried it now and did nothing more.
-import ./clock
 import ./clues { Clue }
 import ./evening { Evening }
 import ./servant { Servant }
@@ -33,7 +32,7 @@ fn played_out(take evening: Evening, ploy: Clue) -> Evening {
   proved require evening.can_try(ploy)
 
   // The ploy's two and a half seconds are the tick of the press and 24 more.
-  claim result.now == min(old evening.now + 24, clock.midnight)
+  claim result.now == min(old evening.now + 24, old evening.closes_at())
   claim result.slips == old evening.slips + [clues.Slip { clue: ploy, at: old evening.now }]
 
   fades_at = evening.now + clues.slip_length

@@ -51,3 +51,12 @@ test "a forecast reaches midnight, and there's none after it" {
   expect would_hear(:potboy, :soup, evening_at(3, 1199))
   expect forecast_of(:soup, evening_at(3, 1200)) is none
 }
+
+test "in a grudge a forecast stops at closing, and a barred ploy has none" {
+  var evening = Evening.of(:grudge(:soup_at_once))
+  run_to(edit evening, 350)
+  expect played_out(evening, :soup).now == 360
+  expect forecast_of(:coin, evening) is none and forecast_of(:anthem, evening) is none
+  run_to(edit evening, 360)
+  expect forecast_of(:soup, evening) is none
+}
