@@ -30,6 +30,8 @@ pub type Evening {
       and @now <= grudge.closes_at
       and (every slip in @slips { not slip.clue.is_ploy or grudge.allows(slip.clue) })
   }
+  // The cloak only ever comes off before closing.
+  claim not @is_revealed or @now < (@grudge?.closes_at else clock.midnight)
   // Everybody is there, and nobody is there twice.
   claim @staff.size == Who.all.size
   claim every i, servant in @staff { Int(servant.who) == i }
