@@ -4,7 +4,7 @@ pub const tick_length = 100ms
 pub const midnight = 1200
 
 const opening_hour = 7
-const ticks_per_minute = 4
+pub const ticks_per_minute = 4
 
 pub type Tick = Int where 0 <= it <= midnight
 
@@ -19,6 +19,12 @@ pub fn time_of_day(tick: Tick) -> Text {
   "{opening_hour + minutes / 60}:{(minutes % 60).zero_pad(2)}"
 }
 
+// The first tick at which the clock shows this time.
+pub fn tick_at(hour: Int, minute: Int) -> Tick {
+  ((hour - opening_hour) * 60 + minute) * ticks_per_minute
+}
+
+expect tick_at(8, 5) == 260
 expect time_of_day(0) == "7:00"
 expect time_of_day(263) == "8:05"
 expect time_of_day(midnight) == "12:00"
