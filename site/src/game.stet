@@ -3,10 +3,11 @@ import router
 import ./rules/clock
 import ./rules/clues { Clue }
 import ./rules/evening { EveningNumber }
+import ./rules/grudges { Grudge, Occasion }
 import ./rules/sitting { Sitting }
 import ./saved
 
-var sitting = Sitting(asked_for() else any_number())
+var sitting = Sitting(asked_for() else any_evening())
 pub var is_new_best = false
 
 pub live evening = @sitting.evening
@@ -15,17 +16,21 @@ pub live is_paused = @sitting.is_paused
 pub live is_under_way = @sitting.is_under_way()
 pub live is_seated = @sitting.is_seated()
 
-// A link such as ?evening=12 picks the evening.
-fn asked_for() -> EveningNumber? { EveningNumber.of(try (try router.query("evening")).to_int()) }
+// A link such as ?grudge=2 or ?evening=12 picks the evening.
+fn asked_for() -> Occasion? {
+  grudge = Grudge.all.first_where(grudge => router.query("grudge") == "{grudge.number()}")
+  if grudge is some(found) { return :grudge(found) }
+  :ordinary(try EveningNumber.of(try (try router.query("evening")).to_int()))
+}
 
-fn any_number() -> EveningNumber { 1 + Random.below(9999) }
+fn any_evening() -> Occasion { :ordinary(1 + Random.below(9999)) }
 
-pub fn begin(number: EveningNumber) {
-  @sitting.begin(number)
+pub fn begin(occasion: Occasion) {
+  @sitting.begin(occasion)
   @is_new_best = false
 }
 
-pub fn begin_another() { begin(any_number()) }
+pub fn begin_another() { begin(any_evening()) }
 
 pub fn pause() { @sitting.set_paused(true) }
 

@@ -2,10 +2,29 @@
 import test_tabs { BoundingBox, BrowserTab, css, open_tab, wait }
 
 // The sound is turned off because it needs Chromium, where a long evening is slow to play.
-pub fn sit_down(number: Int) -> BrowserTab {
-  tab = open_tab("/?evening={number}")
+pub fn sit_down(number: Int) -> BrowserTab { sit_down_at("/?evening={number}") }
+
+pub fn sit_down_at(address: Str) -> BrowserTab {
+  tab = open_tab(address)
   if tab.is_visible("Turn sound off") { tab.click("Turn sound off") }
   tab.click("Ask for a table")
+  tab
+}
+
+// Starting just after "Ask for a table", this presses each key at its tick.
+pub fn press_at(tab: BrowserTab, keys: [(Int, Str)]) {
+  wait(50ms)
+  var now = 0
+  for (at, key) in keys {
+    wait(100ms * (at - now))
+    tab.press(key)
+    now = at
+  }
+}
+
+pub fn play_grudge(number: Int, keys: [(Int, Str)]) -> BrowserTab {
+  tab = sit_down_at("/?grudge={number}")
+  press_at(tab, keys)
   tab
 }
 

@@ -19,6 +19,10 @@ pub fn time_of_day(tick: Tick) -> Text {
   "{opening_hour + minutes / 60}:{(minutes % 60).zero_pad(2)}"
 }
 
+pub fn name_of_hour(tick: Tick) -> Text {
+  if tick == midnight { "midnight" } else { time_of_day(tick) }
+}
+
 // The first tick at which the clock shows this time.
 pub fn tick_at(hour: Int, minute: Int) -> Tick {
   ((hour - opening_hour) * 60 + minute) * ticks_per_minute

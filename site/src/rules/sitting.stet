@@ -1,6 +1,7 @@
 // The player's sitting at the game: the evening in hand, and whether its clock is running.
 import ./clues { Clue }
-import ./evening { Evening, EveningNumber }
+import ./evening { Evening }
+import ./grudges { Occasion }
 
 // The second half of a double click on the way in mustn't end the evening, or waste a ploy.
 const settling_time = 4
@@ -15,7 +16,7 @@ pub type Sitting {
   // An evening is only ever played on, or swapped for a fresh one when none is under way.
   claim every method {
     is_one_move(old @evening, @evening)
-      or (not old @is_under_way() and identical(@evening, Evening(@evening.number)))
+      or (not old @is_under_way() and identical(@evening, Evening.of(@evening.occasion())))
   }
   // Until the player asks for another evening, the tableau stays as it is.
   claim every method except [begin] {
@@ -32,7 +33,7 @@ pub type Sitting {
   }
   // Each move has just one method, so app.stet's claims on who may call it leave no other way in.
   claim every method except [begin] {
-    @has_begun == old @has_begun and @evening.number == old @evening.number
+    @has_begun == old @has_begun and @evening.occasion() == old @evening.occasion()
   }
   claim every method except [begin, try_ploy] { @evening.slips == old @evening.slips }
   claim every method except [begin, throw_off_cloak] {
@@ -63,25 +64,25 @@ fn with_ploy(take evening: Evening, ploy: Clue) -> Evening {
   evening
 }
 
-pub fn Sitting.new(number: EveningNumber) -> Sitting {
-  claim not result.has_begun and identical(result.evening, Evening(number))
+pub fn Sitting.new(occasion: Occasion) -> Sitting {
+  claim not result.has_begun and identical(result.evening, Evening.of(occasion))
 
-  Sitting { evening: Evening(number) }
+  Sitting { evening: Evening.of(occasion) }
 }
 
 pub fn Sitting.is_under_way(self) -> Bool { @has_begun and not @evening.is_over() }
 
 pub fn Sitting.is_seated(self) -> Bool { @is_under_way() and @evening.now >= settling_time }
 
-pub fn Sitting.begin(edit self, number: EveningNumber) {
+pub fn Sitting.begin(edit self, occasion: Occasion) {
   claim if old @is_under_way() {
     identical(self, old self)
   } else {
-    @has_begun and not @is_paused and identical(@evening, Evening(number))
+    @has_begun and not @is_paused and identical(@evening, Evening.of(occasion))
   }
 
   if @is_under_way() { return }
-  @evening = Evening(number)
+  @evening = Evening.of(occasion)
   @has_begun = true
   @is_paused = false
 }

@@ -1,16 +1,18 @@
+import ./evening { EveningNumber }
+
 fn after(take sitting: Sitting, ticks: Int) -> Sitting {
   for _ in 0..ticks { sitting.tick() }
   sitting
 }
 
 fn begun(number: EveningNumber) -> Sitting {
-  var sitting = Sitting(1)
-  sitting.begin(number)
+  var sitting = Sitting(:ordinary(1))
+  sitting.begin(:ordinary(number))
   sitting
 }
 
 test "no move counts until the player has sat down and settled" {
-  var sitting = after(Sitting(3), 10)
+  var sitting = after(Sitting(:ordinary(3)), 10)
   sitting.set_paused(true)
   expect sitting.evening.now == 0 and not sitting.is_paused
 
@@ -27,12 +29,12 @@ test "no move counts until the player has sat down and settled" {
 
 test "another evening can begin only once this one is over, and isn't left paused" {
   var sitting = after(begun(3), 50)
-  sitting.begin(8)
+  sitting.begin(:ordinary(8))
   expect (sitting.evening.number, sitting.evening.now) == (3, 50)
 
   sitting.set_paused(true)
   sitting.throw_off_cloak()
-  sitting.begin(8)
+  sitting.begin(:ordinary(8))
   sitting.tick()
   expect (sitting.evening.number, sitting.evening.now) == (8, 1)
 }

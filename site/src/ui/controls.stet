@@ -46,6 +46,8 @@ view PloyButton(ploy: Ploy, evening: Evening) {
       if forecast_of(ploy.clue, evening) is some(Forecast { hearers, guessers }) {
         <span>"{hearers.size} would hear, in hall and {ploy.reach}"</span>
         if not guessers.is_empty() { <b>"{guessers.size} would guess!"</b> }
+      } else if not evening.allows(ploy.clue) {
+        "Not tonight"
       } else if evening.has_tried(ploy.clue) {
         "Used"
       } else {

@@ -4,7 +4,8 @@ import ../art/bubbles
 import ../art/layout { close_up }
 import ../art/scene { Scene }
 import ../game
-import ../rules/evening { Evening, EveningNumber }
+import ../rules/evening { Evening }
+import ../rules/grudges { Occasion }
 import ../rules/tableau { Caption }
 import ../words/verdict
 import ./caption { CaptionCard }
@@ -34,7 +35,7 @@ pub view Ending(evening: Evening) {
         </svg>
       </div>
       <Plaque evening={evening}/>
-      <Again number={evening.number}/>
+      <Again occasion={evening.occasion()}/>
       <Hindsight evening={evening}/>
     </div>
     <Column captions={left} is_revealed={evening.is_revealed}/>
@@ -57,7 +58,7 @@ view Plaque(evening: Evening) {
   </div>
 }
 
-view Again(number: EveningNumber) {
+view Again(occasion: Occasion) {
   // These may appear under a finger that's still tapping the button that threw off the cloak.
   var is_ready = false
 
@@ -69,9 +70,9 @@ view Again(number: EveningNumber) {
   var notice = ""
 
   fn copy_link() {
-    link = link_to(number)
+    link = link_to(occasion)
     @notice = if (await Copier.copy_text(link)) == :copied {
-      "Copied. Whoever opens it gets this same evening."
+      "Copied. Whoever opens it gets this same {if occasion is :grudge(_) { "grudge" } else { "evening" }}."
     } else {
       "This browser wouldn't copy it. The link is {link}"
     }
@@ -81,7 +82,7 @@ view Again(number: EveningNumber) {
     <button class="primary" disabled={not @is_ready} on.click={game.begin_another()}>
       "Another evening"
     </button>
-    <button disabled={not @is_ready} on.click={game.begin(number)}>"Replay this one"</button>
+    <button disabled={not @is_ready} on.click={game.begin(occasion)}>"Replay this one"</button>
     <button disabled={not @is_ready} on.click={await copy_link()}>"Copy a link to it"</button>
     <p id="copied" role="status">
       if not @notice.is_empty() { {@notice} }
@@ -89,8 +90,13 @@ view Again(number: EveningNumber) {
   </div>
 }
 
-fn link_to(number: EveningNumber) -> Text {
-  "{window.location.origin}{window.location.pathname}?evening={number}"
+fn link_to(occasion: Occasion) -> Text {
+  query = match occasion {
+    :ordinary(number) => "evening={number}"
+    :grudge(grudge) => "grudge={grudge.number()}"
+  }
+
+  "{window.location.origin}{window.location.pathname}?{query}"
 }
 
 view Column(captions: List<Caption>, is_revealed: Bool) {

@@ -11,10 +11,10 @@ pub view TopBar(on.help) {
       <span id="time">{clock.time_of_day(game.evening.now)}</span>
       <progress
         aria-label="The evening so far"
-        max={clock.midnight}
+        max={game.evening.closes_at()}
         value={game.evening.now}
       ></progress>
-      <small>"midnight"</small>
+      <small id="closing">{clock.name_of_hour(game.evening.closes_at())}</small>
     </div>
 
     // Space presses one of these while it has the focus. A click leaves the focus with the game.

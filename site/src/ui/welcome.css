@@ -13,6 +13,8 @@
   line-height: 1.3;
 }
 
+.pitch > :global(.terms) { margin-bottom: 0.6rem; }
+
 .pitch button {
   width: 100%;
   height: 3.2rem;

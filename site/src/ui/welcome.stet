@@ -2,12 +2,18 @@
 import icons { Icon }
 import ../game
 import ../rules/tableau { mid_insult_bonus }
+import ../words/terms
+import ./grudges { Terms }
 
 pub view Welcome() {
   <div class="welcome">
     <div class="pitch">
-      <p>"You are King Osric, in a shabby cloak. The service is about to be dreadful."</p>
-      <button class="primary" autofocus on.click={game.begin(game.evening.number)}>
+      if game.evening.grudge is some(grudge) {
+        <Terms grudge={grudge}/>
+      } else {
+        <p>"You are King Osric, in a shabby cloak. The service is about to be dreadful."</p>
+      }
+      <button class="primary" autofocus on.click={game.begin(game.evening.occasion())}>
         "Ask for a table"
       </button>
       <small class="narrow-only">"Swipe the inn to look into its other rooms."</small>
@@ -21,7 +27,7 @@ pub view HowToPlay() {
     <li>
       <h2><Icon name={icons.hourglass}/>"Endure"</h2>
       <p>
-        "Every slight adds to what its culprit is worth. You have until midnight, two minutes away."
+        "Every slight adds to what its culprit is worth. {terms.deadline(game.evening.closes_at())}"
       </p>
     </li>
     <li>

@@ -1,6 +1,6 @@
 // A grudge in words: what it asks, how to win it, and where a reveal fell short.
 import ../rules/cast { Who }
-import ../rules/clock { time_of_day }
+import ../rules/clock { Tick, time_of_day }
 import ../rules/evening { Evening }
 import ../rules/grudges { Grudge }
 import ../rules/hints
@@ -20,6 +20,16 @@ pub table demand(grudge: Grudge) -> Str {
 pub fn conditions(grudge: Grudge) -> Text {
   ploys = if grudge.only_ploy is some(ploy) { "Only the {ploy.name}" } else { "All ploys" }
   "{ploys}. Closes at {time_of_day(grudge.closes_at)}. Gold at {grudge.gold}."
+}
+
+pub fn deadline(closes_at: Tick) -> Text {
+  wait = if closes_at == clock.midnight {
+    "two minutes"
+  } else {
+    "{(clock.tick_length * closes_at).ms() / 1000} seconds"
+  }
+
+  "You have until {clock.name_of_hour(closes_at)}, {wait} away."
 }
 
 // Each minute is named, since "from 9:46 to 9:49" wouldn't say whether 9:49 is too late.

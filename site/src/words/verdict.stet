@@ -18,7 +18,13 @@ pub fn headline(evening: Evening) -> Text {
 
 pub fn summary(evening: Evening) -> Text {
   if not evening.is_revealed {
-    return "Midnight struck with the cloak still on, and nobody ever saw the crown."
+    closing = if evening.now == clock.midnight {
+      "Midnight struck"
+    } else {
+      "The inn closed at {clock.time_of_day(evening.now)}"
+    }
+
+    return "{closing} with the cloak still on, and nobody ever saw the crown."
   }
 
   captions = tableau.captions(evening)
