@@ -39,6 +39,9 @@ main {
   padding: 0.4rem 1rem 0.75rem;
 }
 
+/* A grudge's demand gets its room from the gaps, so that it pushes nothing out of sight. */
+.demanding .desk { gap: 3px; padding-top: 0; }
+
 .help {
   background: var(--panel);
   color: var(--cream);
@@ -107,9 +110,12 @@ kbd.shortcut, kbd.shortcut kbd {
 .sideways {
   display: grid;
   grid-template-columns: minmax(0, 1fr) clamp(10.5rem, min(100% - 384px, 33%), 17rem);
-  grid-template-rows: 4rem calc(min(100svh, 30rem) - 4rem);
+  grid-template-rows: var(--bar) calc(min(100svh, 30rem) - var(--bar));
   align-content: start;
+  --bar: 4rem;
 }
+
+.sideways.demanding { --bar: 6.25rem; }
 
 .sideways .desk { display: contents; }
 

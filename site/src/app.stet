@@ -70,6 +70,7 @@ view Page() {
     class="dark"
     class.still={game.is_paused or game.evening.is_over()}
     class.sideways={screen.is_sideways and not game.evening.is_over()}
+    class.demanding={game.grudge_under_way is not none}
     on.keydown={press(event)}
   >
     <TopBar

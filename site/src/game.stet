@@ -14,6 +14,7 @@ pub live evening = @sitting.evening
 pub live has_begun = @sitting.has_begun
 pub live is_paused = @sitting.is_paused
 pub live is_under_way = @sitting.is_under_way()
+pub live grudge_under_way = if @is_under_way { @evening.grudge } else { none }
 pub live is_seated = @sitting.is_seated()
 
 // A link such as ?grudge=2 or ?evening=12 picks the evening.

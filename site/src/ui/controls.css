@@ -56,12 +56,27 @@ small {
 .reveal small { font-size: 0.95rem; }
 .reveal b { color: #8c1220; }
 
+#prize { display: grid; justify-items: end; margin-inline-start: auto; }
+
 #stakes {
-  margin-inline-start: auto;
   font-size: 2.4rem;
   font-weight: 700;
   font-variant-numeric: lining-nums tabular-nums;
 }
+
+/* This is as wide for every seal, so that nothing jumps when it changes. */
+#promise {
+  min-width: 4.8em;
+  border-radius: 1em;
+  font-size: 0.8rem;
+  text-align: center;
+  white-space: nowrap;
+}
+
+#promise.red { background: var(--crimson); color: #fff; font-weight: 700; }
+#promise.gold { background: var(--ink); color: var(--gold); font-weight: 700; }
+:global(.demanding) #prize { justify-items: center; }
+:global(.demanding) #stakes { line-height: 1; }
 
 /* A ploy is at its narrowest here, and a third line of forecast would hang out of it. */
 @media (1000px < width <= 1058px) {
@@ -76,6 +91,7 @@ small {
 @media (max-width: 640px) {
   .ploy { grid-template-rows: auto 3.1rem; padding: 0.4rem 0.5rem; font-size: 0.88rem; }
   .ploy small { font-size: 0.78rem; }
+  :global(.demanding) .reveal { gap: 0.4rem; padding-inline: 0.5rem; }
   .ploy :global(svg), strong :global(kbd) { display: none; }
 }
 
@@ -103,3 +119,12 @@ small {
 :global(.sideways) .reveal > span:first-of-type { display: contents; }
 :global(.sideways) .reveal strong { grid-column: 1 / -1; font-size: 1rem; }
 :global(.sideways) #stakes { font-size: 1.6rem; line-height: 1; }
+:global(.sideways) #promise { font-size: 0.72rem; }
+:global(.demanding) .controls { row-gap: 3px; }
+
+/* The cloak's button has a line more than the ploys. */
+:global(.sideways.demanding) .controls {
+  grid-template-rows: repeat(3, minmax(44px, 1fr)) minmax(min-content, 1fr);
+}
+
+:global(.sideways.demanding) .reveal { gap: 0 0.1rem; padding-inline: 0.3rem; }

@@ -5,6 +5,7 @@ import ../game
 import ../rules/clues { Clue }
 import ../rules/evening { Evening }
 import ../rules/forecast { Forecast, forecast_of }
+import ../rules/seals
 import ../rules/tableau
 
 pub table Ploy | clue: Clue | label: Str       | reach: Str | keys: shortcuts.Keys {
@@ -64,7 +65,7 @@ view RevealButton(evening: Evening) {
   <button
     class="reveal plain"
     aria-label="Throw off the cloak"
-    aria-describedby="witnesses stakes"
+    aria-describedby="witnesses prize"
     disabled={not game.is_seated}
     on.click={game.throw_off_cloak()}
   >
@@ -76,6 +77,14 @@ view RevealButton(evening: Evening) {
         if insulters > 0 { <b>", {insulters} mid-insult!"</b> }
       </small>
     </span>
-    <span id="stakes">"{tableau.stakes(evening)}"</span>
+    <span id="prize">
+      <span id="stakes">"{tableau.stakes(evening)}"</span>
+      if evening.grudge is not none {
+        match seals.seal_at_stake(evening) {
+          some(seal) => <small id="promise" class={seal.name}>"{seal.name} seal"</small>
+          none => <small id="promise">"no seal"</small>
+        }
+      }
+    </span>
   </button>
 }

@@ -1,5 +1,5 @@
 import test_tabs { BrowserTab, css, wait }
-import ../playing { sit_down }
+import ../playing { play_grudge, sit_down }
 
 with test_tabs
 
@@ -57,4 +57,22 @@ test "a forecast counts somebody who would pick up three clues on the way" {
   tab.click("Hum the anthem")
   wait(2.5s)
   expect tab.count(css("#card-potboy.guessed")) == 1
+}
+
+test "the cloak's button says which seal it would earn, under a demand that stays in sight" {
+  tab = play_grudge(2, [(300, "1")])
+  wait(1s)
+  expect tab.texts(css("#promise")) == ["no seal"]
+  for (points, seal) in [("345", "red seal"), ("475", "gold seal")] {
+    wait(1s)
+    expect tab.texts(css("#stakes")) == [points] and tab.texts(css("#promise")) == [seal]
+    expect tab.texts(css("#demand"))
+      == ["At least six see the crown, including Big Bertha. Gold at 400."]
+  }
+}
+
+test "an ordinary evening has no demand, and promises no seal" {
+  tab = sit_down(164)
+  wait(1s)
+  expect tab.count(css("#demand, #promise")) == 0
 }

@@ -1,5 +1,5 @@
 import test_tabs { BoundingBox, BrowserTab, css, open_blank_tab, open_tab, wait }
-import ../playing { boxes_of, encloses, sit_down }
+import ../playing { boxes_of, encloses, play_grudge, press_at, sit_down }
 
 with test_tabs
 
@@ -24,7 +24,7 @@ fn expect_all_in_sight(tab: BrowserTab, window: BoundingBox) {
   buttons = tab.bounding_boxes(css(".controls button"))
   expect buttons.size == 4 and buttons.all(button => button.height >= 44.0)
   stage = tab.bounding_box(css("#stage"))
-  parts = buttons + [stage, tab.bounding_box(css("#time"))] + boxes_of(tab, ".tools > *")
+  parts = buttons + [stage, tab.bounding_box(css("#time"))] + boxes_of(tab, ".tools > *, #demand")
   for i, part in parts {
     expect encloses(window, part) and not parts[..i].any(other => other.overlaps(part))
   }
@@ -79,13 +79,15 @@ const widths: List<Int> = [
 
 const heights: List<Int> = [320, 400, 483, 484, 509, 510, 537, 538, 540, 541, 567, 780]
 
+fn landscape_shapes() -> List<(Int, Int)> {
+  widths.flat_map(width => heights.filter(height => height < width).map(height => (width, height)))
+}
+
 test "any window that's wider than it is tall shows all that the player needs" {
   set_time_limit(480s)
   tab = open_tab("/?evening=3")
   tab.store(:local, "king-orders-soup", `{"best_score":1000,"is_muted":true}`)
-  shapes = widths.flat_map(
-    width => heights.filter(height => height < width).map(height => (width, height))
-  )
+  shapes = landscape_shapes()
   for (width, height) in shapes {
     tab.resize(width, height)
     expect encloses(window_of(width, height), tab.bounding_box("Ask for a table"))
@@ -173,5 +175,66 @@ test "an evening begins with everything in sight, though the page was scrolled" 
     expect_all_in_sight(tab, window_of(568, 320))
     tab.click("Throw off the cloak")
     wait(2s)
+  }
+}
+
+test "any window that's wider than it is tall also shows the longest demand, and the seal at stake" {
+  set_time_limit(480s)
+  tab = open_tab("/?grudge=1")
+  tab.store(:local, "king-orders-soup", `{"best_score":1000,"is_muted":true}`)
+  for (width, height) in landscape_shapes() {
+    tab.resize(width, height)
+    for part in [css(".terms"), "Ask for a table"] {
+      expect encloses(window_of(width, height), tab.bounding_box(part))
+    }
+  }
+
+  tab.click("Ask for a table")
+  press_at(tab, [(200, "p")])
+  expect tab.texts(css("#promise")) == ["red seal"] and tab.count(css("#demand")) == 1
+  for (width, height) in landscape_shapes() {
+    tab.resize(width, height)
+    expect_all_in_sight(tab, window_of(width, height))
+  }
+}
+
+test "a phone shows the full house's demand, the hall and the four buttons together" {
+  set_time_limit(240s)
+  tab = play_grudge(7, [(790, "3"), (830, "p")])
+  expect tab.texts(css("#promise")) == ["gold seal"] and tab.count(css("#demand")) == 1
+  tab.resize(568, 320)
+  expect_all_in_sight(tab, window_of(568, 320))
+  tab.resize(390, 844)
+  wait(200ms)
+  for part in [hall_and_gallery(tab)] + tab.bounding_boxes(css("#demand, .controls button")) {
+    expect encloses(window_of(390, 844), part)
+  }
+}
+
+fn phone_at(address: Str) -> BrowserTab {
+  tab = open_blank_tab()
+  tab.add_touch_screen()
+  tab.visit(address)
+  tab.store(:local, "king-orders-soup", `{"best_score":1000,"is_muted":true}`)
+  tab.click("Ask for a table")
+  press_at(tab, [(200, "p")])
+  tab
+}
+
+test "on an upright phone, a demand pushes no button or card lower than on an ordinary evening" {
+  set_time_limit(240s)
+  (set, ordinary) = (phone_at("/?grudge=1"), phone_at("/?evening=4"))
+  parts = css("h1, #time, #stage, .ticker, .controls button, .ledger li")
+  for (width, height) in [(320, 568), (360, 640), (375, 667), (390, 844), (430, 932)] {
+    set.resize(width, height)
+    ordinary.resize(width, height)
+    expect encloses(window_of(width, height), set.bounding_box(css("#demand")))
+    expect not set.overflows_horizontally(css("html"))
+    usual = ordinary.bounding_boxes(parts)
+    for i, box in set.bounding_boxes(parts) {
+      // The inn and the news may move down into the gaps.
+      limit = if i < 4 { F64(height) } else { usual[i].y + usual[i].height + 0.5 }
+      expect box.y + box.height < limit
+    }
   }
 }

@@ -38,10 +38,24 @@ small { color: var(--faded); }
   justify-content: end;
 }
 
+#demand {
+  grid-column: 1 / -1;
+  margin: 0 0 2px;
+  font-size: 1rem;
+  font-variant-numeric: lining-nums;
+  line-height: 1.15;
+  text-align: center;
+}
+
+#demand small { color: var(--gold); font-size: inherit; white-space: nowrap; }
+:global(.demanding) header { padding-block: 0; }
+
 @media (max-width: 760px) {
   header { grid-template-columns: 1fr auto; }
   h1 { font-size: 1.25rem; line-height: 1.05; white-space: normal; }
   .clock { grid-area: 2 / 1 / 3 / 3; }
+  :global(.demanding) .clock { line-height: 1; }
+  #demand { font-size: 0.85rem; line-height: 1.1; }
 }
 
 :global(.sideways) header {
@@ -55,3 +69,4 @@ small { color: var(--faded); }
 :global(.sideways) .clock { grid-area: auto; padding-inline-end: 0.25rem; line-height: 1.2; }
 :global(.sideways) #best { margin-inline: 0.25rem auto; font-size: 0.8rem; }
 :global(.sideways) .tools button { width: 2.25rem; min-width: 0; height: 2.25rem; min-height: 0; }
+:global(.sideways) #demand { margin: 0; font-size: 0.75rem; line-height: 1.1; }

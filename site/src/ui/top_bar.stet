@@ -3,6 +3,7 @@ import icons { Icon }
 import ../game
 import ../rules/clock
 import ../saved
+import ../words/terms
 
 pub view TopBar(on.help) {
   <header>
@@ -44,5 +45,8 @@ pub view TopBar(on.help) {
         <Icon name={icons.circle_question_mark}/>
       </button>
     </div>
+    if game.grudge_under_way is some(grudge) {
+      <p id="demand">"{terms.demand(grudge)} " <small>"Gold at {grudge.gold}."</small></p>
+    }
   </header>
 }

@@ -54,6 +54,19 @@ h2 {
   .welcome { grid-template-columns: 1fr; }
 }
 
+/* The terms go beside the button, since above it they'd push it out of a short window. */
+@media (width > 1000px) {
+  .with-terms { grid-template-columns: 1fr; }
+
+  :global(main:not(.sideways)) .with-terms .pitch {
+    display: grid;
+    grid-template-columns: auto 22rem;
+    justify-content: center;
+    align-items: center;
+    gap: 2.5rem;
+  }
+}
+
 :global(.sideways) .welcome { display: contents; }
 :global(.sideways) .welcome .how-to-play { grid-column: 1 / -1; padding: 1rem; }
 :global(.sideways) .pitch { grid-area: 2 / 2; align-self: center; padding: 0 0.6rem; }

@@ -6,7 +6,7 @@ import ../words/terms
 import ./grudges { Terms }
 
 pub view Welcome() {
-  <div class="welcome">
+  <div class="welcome" class.with-terms={game.evening.grudge is not none}>
     <div class="pitch">
       if game.evening.grudge is some(grudge) {
         <Terms grudge={grudge}/>
