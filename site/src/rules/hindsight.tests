@@ -1,5 +1,6 @@
 import ./clues { Clue }
 import ./evening { EveningNumber }
+import ./grudges { Grudge }
 import ./helpers { run_to }
 
 test "hindsight gives what a reveal really scores, earlier or later" (
@@ -22,4 +23,38 @@ test "hindsight gives what a reveal really scores, earlier or later" (
   for evening in [early, played, late] {
     expect found[evening.now] == Chance { at: evening.now, points: tableau.score(evening) }
   }
+}
+
+test "in a grudge, hindsight marks just the moments at which a reveal earns a seal" (
+  grudge: Grudge,
+  ploy: Clue,
+  wait: Tick,
+) {
+  ploy_at = wait % grudge.closes_at
+  found = chances(helpers.played(grudge, [(ploy, ploy_at)], ploy_at))
+  stretches = sealed_stretches(found)
+  expect found.size == grudge.closes_at
+
+  var evening = Evening.of(:grudge(grudge))
+  for at, chance in found {
+    if at == ploy_at { evening.try_ploy(ploy) }
+    var revealed = copy evening
+    revealed.throw_off_cloak()
+    seal = seals.seal_of(revealed)
+    expect chance == Chance { at, points: tableau.score(revealed), seal }
+    expect stretches.any(((first, last)) => first <= at <= last) == (seal is not none)
+    evening.tick()
+  }
+}
+
+test "the best chance is the earliest of the highest that count" {
+  choices = [
+    Chance { at: 4, points: 300, seal: :red },
+    Chance { at: 5, points: 700 },
+    Chance { at: 6, points: 500, seal: :red },
+    Chance { at: 7, points: 700 },
+    Chance { at: 8, points: 500, seal: :red },
+  ]
+  expect best_of(choices, true)?.at == 6 and best_of(choices, false)?.at == 5
+  expect best_of(choices[1..2], true) is none
 }

@@ -11,6 +11,10 @@ text { fill: var(--faded); font-size: 24px; text-anchor: middle; }
 
 polygon.past { fill: #d9a441; }
 polygon.future { fill: #6c5c74; }
+
+/* The outline makes even a single tick wide enough to see. */
+path.sealed { fill: #9fe0a066; stroke: var(--mended); stroke-width: 3; }
+
 circle.best { fill: none; stroke: var(--cream); stroke-width: 4; }
 circle.chosen { fill: #ff5a5f; stroke: var(--night); stroke-width: 2; }
 
@@ -38,6 +42,7 @@ li::before {
 
 li.past::before { background: #d9a441; }
 li.future::before { background: #6c5c74; }
+li.sealed::before { border: 1px solid var(--mended); background: #9fe0a066; }
 li.chosen::before { border-radius: 50%; background: #ff5a5f; }
 li.best::before { border: 2px solid var(--cream); border-radius: 50%; }
 

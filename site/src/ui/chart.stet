@@ -1,34 +1,60 @@
 // A chart of what the crown was worth through the evening, with the player's moment marked.
-import ../rules/clock { time_of_day }
+import ../rules/clock { Tick, time_of_day }
 import ../rules/evening { Evening }
 import ../rules/hindsight { Chance }
+import ../rules/seals
 import ../rules/tableau
 
-// The chart is a unit wide for each tick, and this is how tall the best chance is.
+// The evening takes up this width, however long it is, and its highest score this height.
+const width = 1200
 const height = 130
+
+data Scale { closes_at: Tick, top: Int }
+
+fn Scale.x_of(self, at: Int) -> Int { at * width / @closes_at }
+
+fn Scale.y_of(self, points: Int) -> Int { height - points * height / @top }
 
 pub view Hindsight(evening: Evening) {
   chances = hindsight.chances(evening)
-  best = hindsight.best_of(chances) else return
-  top = max(best.points, 1)
+  best = hindsight.best_of(chances, evening.grudge is not none)
+  stretches = hindsight.sealed_stretches(chances)
+  closes_at = evening.closes_at()
+  scale = Scale { closes_at, top: max(chances.map(chance => chance.points).max() else 0, 1) }
 
   <figure>
-    <figcaption>{lesson(evening, best)}</figcaption>
+    <figcaption>
+      match best {
+        some(chance) => "{lesson(evening, chance)}"
+        none => "With the same ploys, no moment would have earned a seal."
+      }
+    </figcaption>
     <svg
-      viewBox="-36 -16 1272 {height + 50}"
+      viewBox="-36 -16 {width + 72} {height + 50}"
       role="img"
       aria-label="What the crown was worth at each moment"
     >
-      <polygon class="past" points={outline(chances[..min(evening.now + 1, chances.size)], top)}/>
+      <polygon class="past" points={outline(chances[..min(evening.now + 1, chances.size)], scale)}/>
       if evening.is_revealed {
-        <polygon class="future" points={outline(chances[evening.now..], top)}/>
+        <polygon class="future" points={outline(chances[evening.now..], scale)}/>
       }
-      for hour in 0..=clock.midnight by clock.midnight / 5 {
-        <text x={hour} y={height + 28}>{time_of_day(hour)}</text>
+      for (first, last) in stretches key first {
+        (left, right) = (scale.x_of(first), scale.x_of(last))
+        <path class="sealed" d="M{left} 0H{right}V{height}H{left}z"/>
       }
-      <circle class="best" cx={best.at} cy={y_of(best.points, top)} r="12"/>
+      for at in 0..=closes_at by label_spacing(closes_at) {
+        <text x={scale.x_of(at)} y={height + 28}>{time_of_day(at)}</text>
+      }
+      if best is some(chance) {
+        <circle class="best" cx={scale.x_of(chance.at)} cy={scale.y_of(chance.points)} r="12"/>
+      }
       if evening.is_revealed {
-        <circle class="chosen" cx={evening.now} cy={y_of(tableau.score(evening), top)} r="8"/>
+        <circle
+          class="chosen"
+          cx={scale.x_of(evening.now)}
+          cy={scale.y_of(tableau.score(evening))}
+          r="8"
+        />
       }
     </svg>
     <ul class="key">
@@ -37,30 +63,42 @@ pub view Hindsight(evening: Evening) {
         <li class="future">"had you waited"</li>
         <li class="chosen">"your moment"</li>
       }
-      <li class="best">"the best"</li>
+      if not stretches.is_empty() { <li class="sealed">"would earn a seal"</li> }
+      if best is not none { <li class="best">"the best"</li> }
     </ul>
   </figure>
 }
 
-fn y_of(points: Int, top: Int) -> Int { height - points * height / top }
+// The labels mark the hours, or the half hours if it takes those to end at closing time.
+fn label_spacing(closes_at: Tick) -> Int {
+  hour = 60 * clock.ticks_per_minute
+  if closes_at % hour == 0 { hour } else { hour / 2 }
+}
 
-fn outline(chances: [Chance], top: Int) -> Text {
+fn outline(chances: [Chance], scale: Scale) -> Text {
   first = chances.first() else return ""
   last = chances.last() else return ""
-  line = chances.map(chance => "{chance.at},{y_of(chance.points, top)}").join(" ")
-  "{first.at},{height} {line} {last.at},{height}"
+  line = chances.map(chance => "{scale.x_of(chance.at)},{scale.y_of(chance.points)}").join(" ")
+  "{scale.x_of(first.at)},{height} {line} {scale.x_of(last.at)},{height}"
 }
 
 fn lesson(evening: Evening, best: Chance) -> Text {
   time = time_of_day(best.at)
   is_same_minute = time == time_of_day(evening.now)
-  if evening.is_revealed and tableau.score(evening) == best.points {
-    "No moment of this evening would have scored more."
+  prize = if best.seal is some(seal) {
+    "{best.points} points and a {seal.name} seal"
+  } else {
+    "{best.points} points"
+  }
+
+  is_as_good = tableau.score(evening) == best.points and seals.seal_of(evening) == best.seal
+  if evening.is_revealed and is_as_good {
+    "No moment {if best.seal is none { "of this evening" } else { "that earns a seal" }} would have scored more."
   } else if best.at < evening.now {
     moment = if is_same_minute { "a moment earlier" } else { "at {time}" }
-    "Your best chance was {moment}, for {best.points} points."
+    "Your best chance was {moment}, for {prize}."
   } else {
     how_long = if is_same_minute { "a moment longer" } else { "until {time}" }
-    "Had you waited {how_long}, you'd have scored {best.points} points."
+    "Had you waited {how_long}, you'd have scored {prize}."
   }
 }

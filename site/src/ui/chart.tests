@@ -1,5 +1,5 @@
 import test_tabs { css, wait }
-import ../playing { gather_a_crowd }
+import ../playing { gather_a_crowd, play_grudge }
 import ../rules/helpers { run_to }
 
 with test_tabs
@@ -54,4 +54,45 @@ test "advice points the right way, and names a time only if the clock would tell
   expect advice.contains("waited") == (best.at > evening.now)
   expect not advice.contains(time_of_day(evening.now))
   expect 100 <= best.at < 104 or advice.contains(time_of_day(best.at))
+}
+
+test "a grudge's chart marks the moments that earn a seal, and passes over a higher score" {
+  set_time_limit(120s)
+  tab = play_grudge(5, [(860, "3"), (947, "space")])
+  expect tab.texts(css("#score")) == ["730"]
+  expect tab.count(css("path.sealed")) == 1
+  expect tab.attribute(css("path.sealed"), "d") == "M883 0H943V130H883z"
+  expect tab.texts(css("figcaption"))
+    == ["Your best chance was at 10:49, for 720 points and a gold seal."]
+
+  // The player's own score is higher than the best chance, and is still on the chart.
+  expect (tab.attribute(css("circle.chosen"), "cy") else "").to_int() is some(0..=130)
+}
+
+test "a chart ends at closing time" {
+  tab = play_grudge(2, [(300, "1"), (360, "space")])
+  expect tab.texts(css("figure text")) == ["7:00", "7:30", "8:00", "8:30"]
+  expect tab.attribute(css("figure text", text: "8:30"), "x") == "1200"
+  expect (tab.attribute(css("polygon.past"), "points") else "").ends_with(" 1196,130")
+  expect tab.texts(css("figcaption"))
+    == ["Your best chance was at 8:25, for 495 points and a gold seal."]
+}
+
+test "a chart says so if no moment would have earned a seal" {
+  set_time_limit(120s)
+  tab = play_grudge(3, [(1103, "space")])
+  expect tab.texts(css("#score")) == ["660"]
+  expect tab.texts(css("figcaption"))
+    == ["With the same ploys, no moment would have earned a seal."]
+  expect tab.count(css(".sealed, .best")) == 0 and tab.count(css("polygon")) == 2
+}
+
+test "only a reveal that earned its seal is told that nothing was better" {
+  best = Chance { at: 920, points: 730, seal: :gold }
+  expect lesson(helpers.played(:none_the_wiser, [(:coin, 860)], 947), best)
+    == "Your best chance was at 10:50, for 730 points and a gold seal."
+  expect lesson(helpers.played(:none_the_wiser, [(:coin, 860)], 943), Chance {
+    ..best,
+    points: 720,
+  }) == "No moment that earns a seal would have scored more."
 }
