@@ -51,6 +51,14 @@ h2 { margin: 0; font-size: 1.6rem; font-style: italic; line-height: 1.15; }
 .total { text-align: center; white-space: nowrap; }
 #score { display: block; font-size: 2.8rem; font-variant-numeric: lining-nums; line-height: 0.95; }
 
+.plaque > :global(.stamp) {
+  flex: none;
+  width: 4.6rem;
+  margin: -0.5rem -0.5rem -0.5rem auto;
+  rotate: -8deg;
+  animation: stamp 0.25s 1s ease-in backwards;
+}
+
 .again { display: flex; flex-wrap: wrap; gap: 0.5rem; }
 .again button { flex: 1 1 auto; height: 2.6rem; font-size: 1.05rem; }
 #copied { width: 100%; margin: 0; color: var(--faded); text-align: center; overflow-wrap: anywhere; }
@@ -67,6 +75,10 @@ h2 { margin: 0; font-size: 1.6rem; font-style: italic; line-height: 1.15; }
   from { filter: brightness(2.6); }
 }
 
+@keyframes stamp {
+  from { scale: 1.6; opacity: 0; }
+}
+
 @keyframes arrive {
   from { opacity: 0; translate: 0 0.75rem; }
 }
@@ -78,4 +90,11 @@ h2 { margin: 0; font-size: 1.6rem; font-style: italic; line-height: 1.15; }
   .middle > :global(figure) { order: 2; }
   .frame { justify-self: center; width: min(100%, 88dvh); }
   h2 { font-size: 1.3rem; }
+}
+
+/* Beside the score, a seal would leave the words too little room. */
+@media (max-width: 480px) {
+  .plaque:has(:global(.stamp)) { display: grid; grid-template-columns: 1fr auto; gap: 0 0.5rem; }
+  .plaque > div { grid-row: span 2; }
+  .plaque > :global(.stamp) { grid-area: 2 / 2; width: 3.6rem; margin: 0 auto -0.3rem; }
 }

@@ -3,17 +3,28 @@ import browser
 import ../art/bubbles
 import ../art/layout { close_up }
 import ../art/scene { Scene }
+import ../art/stamp { Stamp }
 import ../game
 import ../rules/evening { Evening }
 import ../rules/grudges { Occasion }
+import ../rules/seals
 import ../rules/tableau { Caption }
 import ../words/verdict
 import ./caption { CaptionCard }
 import ./chart { Hindsight }
 import ./columns { in_two_columns }
 import ./copying { Copier }
+import ./outcome { Outcome }
 
 pub view Ending(evening: Evening) {
+  // The buttons may appear under a finger that's still tapping the one that threw off the cloak.
+  var is_ready = false
+
+  task get_ready {
+    await sleep(1s)
+    @is_ready = true
+  }
+
   // The plaque takes the focus, which in a short window would scroll the picture away.
   task show_the_picture {
     await next_draw()
@@ -35,7 +46,8 @@ pub view Ending(evening: Evening) {
         </svg>
       </div>
       <Plaque evening={evening}/>
-      <Again occasion={evening.occasion()}/>
+      if evening.grudge is some(grudge) { <Outcome grudge={grudge} evening={evening} is_ready={@is_ready}/> }
+      <Again occasion={evening.occasion()} is_ready={@is_ready}/>
       <Hindsight evening={evening}/>
     </div>
     <Column captions={left} is_revealed={evening.is_revealed}/>
@@ -50,6 +62,7 @@ view Plaque(evening: Evening) {
       <h2>{verdict.headline(evening)}</h2>
       <p id="summary">{verdict.summary(evening)}</p>
     </div>
+    if seals.seal_of(evening) is some(seal) { <Stamp seal={seal}/> }
     <p class="total">
       <strong id="score">"{tableau.score(evening)}"</strong> <span id="standing">
         if game.is_new_best { "your best yet!" } else { "points" }
@@ -58,15 +71,7 @@ view Plaque(evening: Evening) {
   </div>
 }
 
-view Again(occasion: Occasion) {
-  // These may appear under a finger that's still tapping the button that threw off the cloak.
-  var is_ready = false
-
-  task get_ready {
-    await sleep(1s)
-    @is_ready = true
-  }
-
+view Again(occasion: Occasion, is_ready: Bool) {
   var notice = ""
 
   fn copy_link() {
@@ -79,11 +84,11 @@ view Again(occasion: Occasion) {
   }
 
   <div class="again">
-    <button class="primary" disabled={not @is_ready} on.click={game.begin_another()}>
+    <button class="primary" disabled={not is_ready} on.click={game.begin_another()}>
       "Another evening"
     </button>
-    <button disabled={not @is_ready} on.click={game.begin(occasion)}>"Replay this one"</button>
-    <button disabled={not @is_ready} on.click={await copy_link()}>"Copy a link to it"</button>
+    <button disabled={not is_ready} on.click={game.begin(occasion)}>"Replay this one"</button>
+    <button disabled={not is_ready} on.click={await copy_link()}>"Copy a link to it"</button>
     <p id="copied" role="status">
       if not @notice.is_empty() { {@notice} }
     </p>

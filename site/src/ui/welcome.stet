@@ -3,7 +3,7 @@ import icons { Icon }
 import ../game
 import ../rules/tableau { mid_insult_bonus }
 import ../words/terms
-import ./grudges { Terms }
+import ./grudge_list { Terms }
 
 pub view Welcome() {
   <div class="welcome" class.with-terms={game.evening.grudge is not none}>

@@ -1,0 +1,50 @@
+// How a grudge ended: its seal, or each part of its demand that failed, and a hint short of gold.
+import ../rules/evening { Evening }
+import ../rules/grudges { Grudge }
+import ../rules/seals { Seal }
+import ../rules/tableau
+import ../words/terms
+import ./grudge_list { Terms }
+
+pub view Outcome(grudge: Grudge, evening: Evening, is_ready: Bool) {
+  seal = seals.seal_of(evening)
+
+  <section id="outcome" aria-label="The grudge">
+    <h3>{ruling(seal, grudge.gold - tableau.score(evening))}</h3>
+    if seal is none {
+      <ul>
+        for i, shortfall in seals.shortfalls(grudge, evening) key i {
+          <li>{terms.complaint(shortfall, evening)}</li>
+        }
+      </ul>
+    }
+    <Terms grudge={grudge}/>
+    if seal != some(:gold) { <Hint grudge={grudge} is_ready={is_ready}/> }
+  </section>
+}
+
+fn ruling(seal: Seal?, short_of_gold: Int) -> Text {
+  match seal {
+    some(:gold) => "Gold seal!"
+    some(:red) => "Red seal, {short_of_gold} points short of gold"
+    none => "No seal"
+  }
+}
+
+view Hint(grudge: Grudge, is_ready: Bool) {
+  var is_shown = false
+
+  <div class="hint">
+    <button
+      class="small"
+      disabled={not is_ready}
+      aria-expanded={@is_shown}
+      on.click={@is_shown = not @is_shown}
+    >
+      if @is_shown { "Hide the hint" } else { "Show a hint" }
+    </button>
+    <p id="hint" role="status">
+      if @is_shown { {terms.hint(grudge)} }
+    </p>
+  </div>
+}
