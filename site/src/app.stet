@@ -4,6 +4,7 @@ import widgets/dialog
 import widgets/shortcuts { Command }
 import ./art/scene { Scene }
 import ./game
+import ./rules/collection { Collection }
 import ./rules/memory { Saved }
 import ./rules/sitting { Sitting }
 import ./saved
@@ -29,14 +30,22 @@ claim never uses Sitting.throw_off_cloak except [obey, controls.RevealButton]
 claim never uses obey except [Page]
 claim never uses Sitting.begin except [Welcome, ending.Again]
 
-// Only two functions write to storage, and neither starts what's saved afresh.
-claim never uses Storage.set except [saved.record_score, saved.toggle_sound]
+// Only three functions write to storage, and none starts what's saved afresh.
+claim never uses Storage.set except [saved.record_score, saved.record_seal, saved.toggle_sound]
 claim never uses Saved.new except [saved.slot]
+claim never uses Collection.new except [saved.seal_slot]
 
 // The only score that's ever recorded is that of the evening in which the cloak has just come off.
 claim never uses Saved.record except [saved.record_score]
 
 claim before saved.record_score(played) {
+  any Sitting.throw_off_cloak(sitting) returned _ { identical(played, sitting.evening) }
+}
+
+// The same goes for a seal.
+claim never uses Collection.record except [saved.record_seal]
+
+claim before saved.record_seal(played) {
   any Sitting.throw_off_cloak(sitting) returned _ { identical(played, sitting.evening) }
 }
 

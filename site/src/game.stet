@@ -43,6 +43,7 @@ pub fn throw_off_cloak() {
   if not @is_seated { return }
   @sitting.throw_off_cloak()
   @is_new_best = saved.record_score(@evening)
+  if @evening.grudge is not none { saved.record_seal(@evening) }
 }
 
 task keep_time {

@@ -1,5 +1,5 @@
 import test_tabs { css, open_tab, wait }
-import ./playing { gather_a_crowd, sit_down }
+import ./playing { gather_a_crowd, play_grudge, press_at, sit_down }
 
 with test_tabs
 
@@ -109,4 +109,33 @@ test "the sound's button does what it says, whether or not the tab heard of the 
 
 fn as_saved(best: Int, is_quiet: Bool) -> Text {
   "\{\"best_score\":{best},\"is_muted\":{is_quiet}}"
+}
+
+const seal_key = "king-orders-soup-seals"
+
+test "a seal is added to the newest save, whether or not the tab heard of it" {
+  tab = play_grudge(2, [(300, "1"), (320, "p")])
+  (before, after) = each(
+    (`{"best":[["horse","gold"]]}`, `{"best":[["horse","gold"],["soup_at_once","red"]]}`),
+    (`{"best":[["soup_at_once","gold"]]}`, `{"best":[["soup_at_once","gold"]]}`),
+  )
+  tab.store(:local, seal_key, before, is_heard: each(true, false))
+  tab.press("space")
+  expect tab.stored(:local, seal_key) == after
+  expect tab.stored(:local, "king-orders-soup") == as_saved(345, true)
+}
+
+test "an ordinary evening saves no seal" {
+  tab = sit_down(164)
+  press_at(tab, [(300, "1"), (330, "space")])
+  expect tab.texts(css("#score")) == ["475"] and tab.stored(:local, seal_key) is none
+}
+
+test "a full or damaged store doesn't spoil the seal, or lose the best score" {
+  tab = play_grudge(2, [(300, "1"), (330, "p")])
+  tab.store(:local, "king-orders-soup", as_saved(485, true))
+  tab.store(:local, seal_key, `{"best":[["horse","green"]]}`)
+  tab.set_storage_full(each(true, false))
+  tab.press("space")
+  expect tab.is_visible("Gold seal!") and tab.texts(css("#best")) == ["Best: 485"]
 }
