@@ -12,6 +12,7 @@ import ./sound { Accompaniment }
 import ./ui/controls { Controls, Ploy }
 import ./ui/copying { BrowserCopier, Copier }
 import ./ui/ending { Ending }
+import ./ui/grudge_list
 import ./ui/ledger { Ledger, Ticker }
 import ./ui/screen
 import ./ui/top_bar { TopBar }
@@ -29,6 +30,7 @@ claim never uses Sitting.try_ploy except [obey, controls.PloyButton]
 claim never uses Sitting.throw_off_cloak except [obey, controls.RevealButton]
 claim never uses obey except [Page]
 claim never uses Sitting.begin except [Welcome, ending.Again]
+claim never uses Sitting.choose except [grudge_list.GrudgesButton, ending.Again]
 
 // Only three functions write to storage, and none starts what's saved afresh.
 claim never uses Storage.set except [saved.record_score, saved.record_seal, saved.toggle_sound]

@@ -24,7 +24,9 @@ fn asked_for() -> Occasion? {
   :ordinary(try EveningNumber.of(try (try router.query("evening")).to_int()))
 }
 
-fn any_evening() -> Occasion { :ordinary(1 + Random.below(9999)) }
+pub fn any_evening() -> Occasion { :ordinary(1 + Random.below(9999)) }
+
+pub fn choose(occasion: Occasion) { @sitting.choose(occasion) }
 
 pub fn begin(occasion: Occasion) {
   @sitting.begin(occasion)

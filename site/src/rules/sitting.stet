@@ -19,27 +19,27 @@ pub type Sitting {
       or (not old @is_under_way() and identical(@evening, Evening.of(@evening.occasion())))
   }
   // Until the player asks for another evening, the tableau stays as it is.
-  claim every method except [begin] {
+  claim every method except [begin, choose] {
     if old @evening.is_over() { identical(self, old self) }
   }
-  // The welcome never comes back, since that would let an evening under way be swapped.
+  // The welcome never comes back during an evening, since that would let it be swapped.
   claim every method {
-    if old @has_begun { @has_begun }
+    if old @is_under_way() { @has_begun }
   }
   // Only the clock moves an evening on, and never during a pause.
-  claim every method except [begin, tick] { @evening.now == old @evening.now }
-  claim every method except [begin] {
+  claim every method except [begin, choose, tick] { @evening.now == old @evening.now }
+  claim every method except [begin, choose] {
     if old @is_paused { @evening.now == old @evening.now }
   }
   // Each move has just one method, so app.stet's claims on who may call it leave no other way in.
-  claim every method except [begin] {
+  claim every method except [begin, choose] {
     @has_begun == old @has_begun and @evening.occasion() == old @evening.occasion()
   }
-  claim every method except [begin, try_ploy] { @evening.slips == old @evening.slips }
-  claim every method except [begin, throw_off_cloak] {
+  claim every method except [begin, choose, try_ploy] { @evening.slips == old @evening.slips }
+  claim every method except [begin, choose, throw_off_cloak] {
     @evening.is_revealed == old @evening.is_revealed
   }
-  claim every method except [begin, set_paused, try_ploy] { @is_paused == old @is_paused }
+  claim every method except [begin, choose, set_paused, try_ploy] { @is_paused == old @is_paused }
 
 spec fn is_one_move(before: Evening, after: Evening) -> Bool {
   identical(after, before)
@@ -73,6 +73,20 @@ pub fn Sitting.new(occasion: Occasion) -> Sitting {
 pub fn Sitting.is_under_way(self) -> Bool { @has_begun and not @evening.is_over() }
 
 pub fn Sitting.is_seated(self) -> Bool { @is_under_way() and @evening.now >= settling_time }
+
+// Goes to the welcome for another evening, and waits there.
+pub fn Sitting.choose(edit self, occasion: Occasion) {
+  claim if old @is_under_way() {
+    identical(self, old self)
+  } else {
+    not @has_begun and identical(@evening, Evening.of(occasion))
+  }
+
+  if @is_under_way() { return }
+  @evening = Evening.of(occasion)
+  @has_begun = false
+  @is_paused = false
+}
 
 pub fn Sitting.begin(edit self, occasion: Occasion) {
   claim if old @is_under_way() {

@@ -38,3 +38,16 @@ test "another evening can begin only once this one is over, and isn't left pause
   sitting.tick()
   expect (sitting.evening.number, sitting.evening.now) == (8, 1)
 }
+
+test "a grudge can be chosen only when no evening is under way, and then waits" {
+  var sitting = after(begun(3), 50)
+  sitting.choose(:grudge(:horse))
+  expect sitting.is_under_way() and sitting.evening.occasion() == :ordinary(3)
+
+  sitting.set_paused(true)
+  sitting.throw_off_cloak()
+  sitting.choose(:grudge(:horse))
+  sitting.tick()
+  expect sitting.evening.occasion() == :grudge(:horse) and sitting.evening.now == 0
+  expect not sitting.has_begun and not sitting.is_paused
+}

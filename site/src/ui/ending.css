@@ -60,7 +60,8 @@ h2 { margin: 0; font-size: 1.6rem; font-style: italic; line-height: 1.15; }
 }
 
 .again { display: flex; flex-wrap: wrap; gap: 0.5rem; }
-.again button { flex: 1 1 auto; height: 2.6rem; font-size: 1.05rem; }
+.again > :global(button) { flex: 1 1 auto; height: 2.6rem; font-size: 1.05rem; }
+#settled { width: 100%; margin: 0; color: var(--gold); font-size: 1.2rem; font-weight: 700; text-align: center; }
 #copied { width: 100%; margin: 0; color: var(--faded); text-align: center; overflow-wrap: anywhere; }
 #copied:empty { position: absolute; width: 0; }
 

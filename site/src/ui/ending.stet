@@ -9,11 +9,13 @@ import ../rules/evening { Evening }
 import ../rules/grudges { Occasion }
 import ../rules/seals
 import ../rules/tableau { Caption }
+import ../saved
 import ../words/verdict
 import ./caption { CaptionCard }
 import ./chart { Hindsight }
 import ./columns { in_two_columns }
 import ./copying { Copier }
+import ./grudge_list { GrudgesButton }
 import ./outcome { Outcome }
 
 pub view Ending(evening: Evening) {
@@ -46,7 +48,9 @@ pub view Ending(evening: Evening) {
         </svg>
       </div>
       <Plaque evening={evening}/>
-      if evening.grudge is some(grudge) { <Outcome grudge={grudge} evening={evening} is_ready={@is_ready}/> }
+      if evening.grudge is some(grudge) {
+        <Outcome grudge={grudge} evening={evening} is_ready={@is_ready}/>
+      }
       <Again occasion={evening.occasion()} is_ready={@is_ready}/>
       <Hindsight evening={evening}/>
     </div>
@@ -84,11 +88,28 @@ view Again(occasion: Occasion, is_ready: Bool) {
   }
 
   <div class="again">
-    <button class="primary" disabled={not is_ready} on.click={game.begin_another()}>
+    if occasion is :grudge(grudge) {
+      match saved.seals.next_unsealed(grudge) {
+        some(next) => <button
+          class="primary"
+          disabled={not is_ready}
+          on.click={game.choose(:grudge(next))}
+        >
+          "Next grudge"
+        </button>
+        none => <p id="settled">"Congratulations, Your Majesty! All seven grudges are settled."</p>
+      }
+    }
+    <button
+      class.primary={occasion is :ordinary(_)}
+      disabled={not is_ready}
+      on.click={game.begin_another()}
+    >
       "Another evening"
     </button>
     <button disabled={not is_ready} on.click={game.begin(occasion)}>"Replay this one"</button>
     <button disabled={not is_ready} on.click={await copy_link()}>"Copy a link to it"</button>
+    <GrudgesButton is_ready={is_ready}/>
     <p id="copied" role="status">
       if not @notice.is_empty() { {@notice} }
     </p>

@@ -6,7 +6,7 @@
   padding-block: 0.75rem;
 }
 
-.pitch p {
+.pitch > p {
   margin: 0 0 0.8rem;
   font-size: 1.25rem;
   font-style: italic;
@@ -15,14 +15,18 @@
 
 .pitch > :global(.terms) { margin-bottom: 0.6rem; }
 
-.pitch button {
-  width: 100%;
+.ways-in { display: flex; flex-wrap: wrap; gap: 0.5rem; }
+.ways-in > :global(.grudges) { flex: 1 1 auto; height: auto; min-height: 2.5rem; padding-inline: 0.6rem; }
+
+#ask {
+  flex: 9 1 auto;
+  padding-inline: 0.6rem;
   height: 3.2rem;
   font-size: 1.25rem;
   font-weight: 700;
 }
 
-.pitch small {
+.pitch > small {
   margin-top: 0.5rem;
   color: var(--faded);
 }
@@ -70,8 +74,11 @@ h2 {
 :global(.sideways) .welcome { display: contents; }
 :global(.sideways) .welcome .how-to-play { grid-column: 1 / -1; padding: 1rem; }
 :global(.sideways) .pitch { grid-area: 2 / 2; align-self: center; padding: 0 0.6rem; }
-:global(.sideways) .pitch p { font-size: 1.05rem; }
+:global(.sideways) .pitch > p { font-size: 1.05rem; }
+:global(.sideways) .pitch > :global(.terms) { margin-bottom: 0.3rem; font-size: 0.85rem; }
+:global(.sideways) .with-terms #ask { height: 2.75rem; }
+:global(.sideways) .pitch > small { line-height: 1.15; }
 
 @media (width < 1064px) {
-  :global(.sideways) .pitch small { display: block; }
+  :global(.sideways) .pitch > small { display: block; }
 }

@@ -3,7 +3,7 @@ import icons { Icon }
 import ../game
 import ../rules/tableau { mid_insult_bonus }
 import ../words/terms
-import ./grudge_list { Terms }
+import ./grudge_list { GrudgesButton, Terms }
 
 pub view Welcome() {
   <div class="welcome" class.with-terms={game.evening.grudge is not none}>
@@ -13,9 +13,12 @@ pub view Welcome() {
       } else {
         <p>"You are King Osric, in a shabby cloak. The service is about to be dreadful."</p>
       }
-      <button class="primary" autofocus on.click={game.begin(game.evening.occasion())}>
-        "Ask for a table"
-      </button>
+      <div class="ways-in">
+        <button id="ask" class="primary" autofocus on.click={game.begin(game.evening.occasion())}>
+          "Ask for a table"
+        </button>
+        <GrudgesButton/>
+      </div>
       <small class="narrow-only">"Swipe the inn to look into its other rooms."</small>
     </div>
     <HowToPlay/>
