@@ -44,8 +44,9 @@ pub fn try_ploy(ploy: Clue) { @sitting.try_ploy(ploy) }
 pub fn throw_off_cloak() {
   if not @is_seated { return }
   @sitting.throw_off_cloak()
-  @is_new_best = saved.record_score(@evening)
-  if @evening.grudge is not none { saved.record_seal(@evening) }
+  played = @evening
+  @is_new_best = saved.record_score(played)
+  if played.grudge is not none { saved.record_seal(played) }
 }
 
 task keep_time {

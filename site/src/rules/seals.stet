@@ -62,12 +62,26 @@ pub fn shortfalls(grudge: Grudge, evening: Evening) -> List<Shortfall> {
     :full_house => [all_see(evening, _ => true), all_have_slights(evening, 4)]
   }
 
+  prove evening.staff[Int(Who.innkeeper)].who == :innkeeper
+    and evening.staff[Int(Who.cook)].who == :cook
+  prove evening.staff[Int(Who.potboy)].who == :potboy
+  prove grudge != :horse or parts.all(part => part is none) == meets_demand(grudge, evening)
+  prove grudge != :soup_at_once or parts.all(part => part is none) == meets_demand(grudge, evening)
+  prove grudge != :red_handed or parts.all(part => part is none) == meets_demand(grudge, evening)
+  prove grudge != :spare_the_boy or parts.all(part => part is none) == meets_demand(grudge, evening)
+  prove grudge != :none_the_wiser
+    or parts.all(part => part is none) == meets_demand(grudge, evening)
+  prove grudge != :too_late or parts.all(part => part is none) == meets_demand(grudge, evening)
+  prove grudge != :full_house or parts.all(part => part is none) == meets_demand(grudge, evening)
   parts.filter_map(part => part)
 }
 
 // Each of these checks one part of a demand, and returns none if it's met.
 
 fn all_see(evening: Evening, is_wanted: fn(Who) -> Bool) -> Shortfall? {
+  claim (result is none)
+    == every servant in evening.staff { not is_wanted(servant.who) or saw_crown(servant, evening) }
+
   absent = names_of(evening, servant => is_wanted(servant.who) and not is_witness(servant, evening))
   if absent.is_empty() { none } else { :missed_by(absent) }
 }
@@ -77,6 +91,10 @@ fn is_spared(evening: Evening, who: Who) -> Shortfall? {
 }
 
 fn horse_stands(evening: Evening) -> Shortfall? {
+  claim (result is none) == any deed in evening.staff[Int(Who.innkeeper)].conscience.misdeeds {
+    deed.slight == :horse and deed.amended_at is none
+  }
+
   misdeeds = evening.staff[Int(Who.innkeeper)].conscience.misdeeds
   sale = misdeeds.first_where(misdeed => misdeed.slight == :horse) else return :horse_unsold
   :horse_amended(try sale.amended_at)

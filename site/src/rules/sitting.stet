@@ -64,6 +64,25 @@ fn with_ploy(take evening: Evening, ploy: Clue) -> Evening {
   evening
 }
 
+// Until closing, each allowed move does to a grudge just what it does to its ordinary evening. The
+// two begin alike, as `Evening.of` claims, so they stay alike.
+pub proof fn plays_as_ordinary(set: Evening, ordinary: Evening, ploy: Clue) {
+  require ordinary.grudge is none and are_alike(set, ordinary) and set.now < set.closes_at()
+  claim are_alike(ticked(set), ticked(ordinary))
+  claim are_alike(revealed(set), revealed(ordinary))
+  claim if set.allows(ploy) {
+    are_alike(with_ploy(set, ploy), with_ploy(ordinary, ploy))
+  } else {
+    identical(with_ploy(set, ploy), set)
+  }
+}
+
+spec fn are_alike(one: Evening, other: Evening) -> Bool {
+  (one.number, one.now, one.is_revealed) == (other.number, other.now, other.is_revealed)
+    and one.slips == other.slips
+    and identical(one.staff, other.staff)
+}
+
 pub fn Sitting.new(occasion: Occasion) -> Sitting {
   claim not result.has_begun and identical(result.evening, Evening.of(occasion))
 
