@@ -72,3 +72,8 @@ test "closing time takes midnight's place, at the same pace" {
 test "an ordinary evening still lasts until midnight" {
   expect open_tab("/").has_text(css("main"), "You have until midnight, two minutes away.")
 }
+
+test "a grudge survives random use" {
+  set_time_limit(120s)
+  play_grudge(2, [(300, each("1", "space"))]).run_random_steps(60)
+}

@@ -62,6 +62,7 @@ pub fn shortfalls(grudge: Grudge, evening: Evening) -> List<Shortfall> {
     :full_house => [all_see(evening, _ => true), all_have_slights(evening, 4)]
   }
 
+  // The people whom a demand names are on the staff, and then each demand is taken by itself.
   prove evening.staff[Int(Who.innkeeper)].who == :innkeeper
     and evening.staff[Int(Who.cook)].who == :cook
   prove evening.staff[Int(Who.potboy)].who == :potboy
