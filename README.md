@@ -2,7 +2,8 @@
 
 You are a king in a shabby cloak, at an inn with dreadful service. Seven staff fawn on the rich
 guests and pile up slights against you. Throw off your cloak when the most offenders can see, and
-enjoy the tableau, captioned with what each of them did. An evening lasts two minutes.
+enjoy the tableau, captioned with what each of them did. An evening lasts two minutes. Seven of them are
+grudges, each with a demand to meet.
 
 It's a web page of HTML and SVG, written in Stet. Stet's pages are experimental, and this one has
 only been tried in Chromium.
@@ -23,7 +24,7 @@ only been tried in Chromium.
 - A ploy's button forecasts what would happen if you pressed it now and did nothing more. "N would
   hear" counts those who haven't guessed yet and would learn of it while it lasts, by noticing it or
   by being told. "M would guess!" counts those of them who would have guessed by the time it fades,
-  whichever clue came last. It looks no further than that, or than midnight. While the King rests for
+  whichever clue came last. It looks no further than that, or than closing. While the King rests for
   three seconds after a ploy, the unused ones say "In a moment".
 - You let five more clues slip by accident. Those are noticed in the hall alone, and not even from
   the gallery. Any clue can be noticed for two and a half seconds.
@@ -77,7 +78,7 @@ A grudge is a set evening, with a demand that the reveal must meet.
 
 In any window that's wider than it is tall, from 568 by 320 up, "Ask for a table" is in sight when the
 page opens. During an evening, so are the clock, Pause, the hall and the gallery with their bubbles, the
-ploys with their forecasts, and the cloak's button with its stakes, and none covers another. The
+ploys with their forecasts, the cloak's button with its stakes, and any demand, and none covers another. The
 bubbles' lettering is at least 8.8 pixels, and those four buttons are at least 44 high.
 
 Where that doesn't fit with the buttons under the inn, they go in a column beside it. The title goes,
@@ -99,7 +100,13 @@ Turning the phone loses nothing, and scrolls back to the King.
 - A replay counts for the best score, even after the chart has shown the best moment.
 - A rumor may go without a bubble. Each person has one, and a jeer, an apology or a gasp comes before
   a whisper, so about one rumor in ten has no "Psst!" as it's told. The cards still count it.
-- A reload loses the evening or its tableau, and keeps the best score.
+- A reload loses the evening or its tableau, and keeps the best score and the seals. It opens whatever
+  the address names, which choosing from the list doesn't change.
+- A grudge's terms give midnight as 12:00, since the list can be open over a grudge that closes early.
+- A hint names each minute of its stretch, as in "9:46, 9:47 or 9:48", and means that ploy alone. It's
+  offered whenever this ending is short of gold, even if an earlier one earned it.
+- If the grudge just played is the only one without a seal, "Next grudge" opens it again.
+- "Another evening" is always an ordinary one, even after a grudge.
 
 ## The rules that it keeps
 
@@ -125,29 +132,40 @@ These hold for every evening, whatever the player does.
   slight's own room, and amends come after the slight. A guess is put down only to clues that the
   person learned. The tableau's two columns hold each caption once.
 - **A forecast is given just when its ploy can be tried.** It plays a copy of the evening with that one
-  ploy added, until the ploy fades or midnight strikes. It counts nobody who has guessed already or
+  ploy added, until the ploy fades or the inn closes. It counts nobody who has guessed already or
   wouldn't hear, and warns only of hearers who would guess. That it misses nobody is only tested.
-- **The tableau is frozen.** After the reveal or midnight, no tick or move changes that evening.
+- **The tableau is frozen.** After the reveal or closing, no tick or move changes that evening.
 - **The page plays fair.** No time passes before the player sits down or during a pause, and an evening
   that's under way can't be swapped for another. Among all the page's handlers and tasks, only the
   clock's task ticks, and only the shortcuts and the move's own button try a ploy or throw off the
-  cloak. Only the welcome and the ending begin an evening.
+  cloak. Only the welcome and the ending begin an evening, and only the list of grudges and the ending
+  go back to the welcome.
 - **The best score is earned.** Recording an evening keeps the higher of its score and the old best,
   and switching the sound leaves that alone. The page records an evening only straight after the
-  player's move to throw off the cloak in it, and writes to storage for nothing but these two.
+  player's move to throw off the cloak in it, and writes to storage for nothing but these two and the seals.
+- **A seal is earned exactly when the reveal meets its grudge's demand,** and is gold exactly when the
+  score also reaches the gold mark. An ordinary evening earns none, and nor does a cloak that stays on.
+- **No seal is lowered or lost.** Recording an evening gives its grudge the better of the old seal and
+  the new, and leaves the others alone. The page records one only after the player's move to throw off
+  the cloak in that evening. The next grudge is the nearest without a seal, and there's none only when
+  all seven have one.
+- **Until closing, a grudge plays as its ordinary evening does.** The two begin alike, and each tick,
+  allowed ploy and reveal keeps them alike. A barred ploy changes nothing, not even a pause. No grudge
+  runs past its closing time.
 
 ### Where the proofs stop
 
 - They're about slights, clues and rooms, and not the words for them or what a view draws.
 - They take as given whose each slight is, its room and its points (10 to 30), how many clues each
-  person needs, and which room a place is in.
-- The last two rules are claims on the methods of `Sitting` and `Saved`, and on who may call those.
-  They wouldn't stop game.stet or saved.stet from putting back an older copy of the whole value, or a
-  function beside those methods from writing a field. That the shortcuts' code runs only for a key, and
-  a button's, the welcome's or the ending's only for a click, is tested. They also rely on Stet's
-  experimental model of a page.
-- Storage is the browser's. A player can edit the best score, and if two tabs save within a few
-  milliseconds, one save may be lost.
+  person needs, which room a place is in, and which evening each grudge is.
+- The rules on fair play, the best score and keeping seals are claims on the methods of `Sitting`,
+  `Saved` and `Collection`, and on who may call those. They wouldn't stop game.stet or saved.stet
+  from putting back an older copy of the whole value, or a function beside those methods from writing a
+  field. That the shortcuts' code runs only for a key, and a button's, the welcome's or the ending's only
+  for a click, is tested. They also rely on Stet's experimental model of a page.
+- Storage is the browser's. A player can edit the best score or the seals, and if two tabs save within a
+  few milliseconds, one save may be lost. The seals have a key of their own, so that a tab that's still
+  running the game from before the grudges can't drop them.
 
 No rule is left to a check at run time.
 
@@ -166,11 +184,17 @@ No rule is left to a check at run time.
   those whom the ploy then reaches. The three buttons are read back through two whole evenings.
 - **That things do happen:** the staff move and commit slights, each accident happens once, clues get
   passed on, a ploy brings people to look, someone who guesses makes amends for everything, moves are
-  allowed once the player has settled, and a reveal's score gets saved.
-- **The last picture.** Where people stand is checked at every moment of generated evenings. The
-  drawings themselves are measured in Chromium, for 18 endings.
+  allowed once the player has settled, and a reveal's score and seal get saved.
+- **That every hint wins gold.** Each is followed at every tick of its stretch, so no case is left out.
+  If the staff are retuned, that test fails, and rules/hints.stet needs new stretches.
+- **What a grudge shows.** The names and numbers in each kind of failure, the seal on the cloak's button,
+  the stamp, the list and the links are read back for chosen evenings. The chart's marks are compared
+  with a real reveal at every tick, for generated grudges and ploys.
+- **The last picture.** Where people stand, and that every bubble is inside the frame, is checked at
+  every moment of generated evenings. The drawings themselves are measured in Chromium, for 19 endings.
 - **The sideways layout.** It's measured in Chromium on both sides of each size at which the layout
   changes. Those sizes were found with Liberation Serif, and another font may want a few pixels more.
+  A grudge is measured at the same sizes with the longest demand, and on five upright phones.
   That bubbles stay in sight and apart is checked at every moment of generated evenings.
 - Where the walls and ladders divide the rooms, and what the chart says other moments would score.
 - The clock's pace. How long to wait after a late timer is tested apart from the page, since a page
@@ -188,12 +212,13 @@ two tabs, the best score that a player can edit, the pace that's timed by hand, 
 
 In site/src:
 
-- rules/ is the game, with its claims, and has no vars or views. Start at evening.stet.
+- rules/ is the game, with its claims, and has no vars or views. Start at evening.stet. The
+  grudges' terms are in grudges.stet, and their demands in seals.stet.
 - words/ has what everyone says, art/ draws the inn, and ui/ has the controls and the ending.
   ui/screen.stet says which windows get the sideways layout.
 - game.stet and saved.stet hold the page's state. app.stet puts the page together, and has the claims
   about its handlers and tasks.
 
 The page uses Stet's look, icons, dialog and shortcuts. It leaves out extra/data_table, because the
-staff's cards and captions aren't rows to sort or filter, and tooltips, because what a button does is
-written on it, where a finger can see it too.
+staff's cards, the captions and the seven grudges aren't rows to sort or filter, and tooltips, because
+what a button does is written on it, where a finger can see it too.
