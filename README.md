@@ -42,6 +42,20 @@ the room, and people outside the frame have none.
 Afterward a chart shows what every other moment would have scored, with the same ploys. An address
 such as `?evening=3` always gives the same evening. The browser keeps your best score.
 
+## The chance that you missed
+
+Where the chart's words name a chance that you missed, "Show me" is beside them. Like the other buttons,
+it waits a second. There's none if no moment would have scored more, or none would have earned a seal.
+
+- It shows the cloak coming off at that very moment, with your ploys up to then, in place of your own
+  picture, and brings it into sight. The cards follow the picture.
+- The plaque is then headed "Your best chance", and gives that moment's time, witnesses and score. In a
+  grudge it names the seal in words, with no stamp. It never says "your best yet".
+- "Back to my moment", on that plaque, brings back your own ending. You can go to and fro as often as you
+  like, by keyboard too. Every ending opens on your own moment.
+- The clock, the chart, the ruling, the hint and the other buttons stay with your own ending.
+- The chance scores exactly what the chart said, and its cards add up to that. Looking earns nothing.
+
 ## Grudges
 
 A grudge is a set evening, with a demand that the reveal must meet.
@@ -74,7 +88,10 @@ A grudge is a set evening, with a demand that the reveal must meet.
 - **Going on.** "Replay this one" and the copied link keep the grudge. "Next grudge" opens the next
   without a seal, wrapping round. With none left, the ending congratulates you.
 
-## On a sideways phone
+## On a phone
+
+During an evening, an upright phone shows the hall and the gallery with their bubbles whole, as a sideways
+one does. The other rooms need a swipe.
 
 In any window that's wider than it is tall, from 568 by 320 up, "Ask for a table" is in sight when the
 page opens. During an evening, so are the clock, Pause, the hall and the gallery with their bubbles, the
