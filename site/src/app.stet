@@ -137,7 +137,7 @@ view Stage() {
         role="img"
         aria-label="The inn, cut away to show its six rooms"
       >
-        <Scene evening={game.evening} is_close_up={screen.is_sideways}/>
+        <Scene evening={game.evening} is_close_up={screen.is_close_up}/>
       </svg>
     </div>
     if game.is_paused {

@@ -18,6 +18,7 @@ test "in a close-up, what's said in view of the King is in sight, and no bubble 
     for i, bubble in bubbles {
       half = bubble.width() / 2
       expect not (380 < bubble.speaker.x < 1020) or 356 + half <= centers[i] <= 1044 - half
+      expect bubble.speaker.y - 150 - (18 * bubble.lines.size + 12) > 0
       expect bubble.lines.join(" ") == bubble.text
       for j, other in bubbles[..i] {
         expect other.speaker.is_upstairs() != bubble.speaker.is_upstairs()

@@ -13,7 +13,7 @@ pub const east_wall = margin + inn.east_wall
 
 pub data Stretch { left: Int, right: Int }
 
-// The last picture shows this much of the inn's width, and a sideways phone at least this much.
+// The last picture shows this much of the inn's width, and a phone at least this much.
 pub const close_up = Stretch { left: west_wall - 24, right: east_wall + 24 }
 
 pub data Point { x: Int, y: Int }

@@ -118,7 +118,16 @@ test "an upright phone, or a window with room, has the buttons under the inn" {
   }
 }
 
-test "the smallest phone shows every bubble, when the King and all seven speak in the hall" {
+fn expect_bubbles_whole(tab: BrowserTab, selector: Str, count: Int) {
+  stage = tab.bounding_box(css("#stage"))
+  bubbles = tab.bounding_boxes(css("{selector} rect"))
+  expect bubbles.size == count
+  for i, bubble in bubbles {
+    expect encloses(stage, bubble) and not bubbles[..i].any(other => other.overlaps(bubble))
+  }
+}
+
+test "a phone shows every bubble either way up, when the King and all seven speak in the hall" {
   set_time_limit(120s)
   tab = open_blank_tab()
   tab.add_touch_screen()
@@ -133,14 +142,14 @@ test "the smallest phone shows every bubble, when the King and all seven speak i
   wait(1.2s)
   tab.press("p")
   wait(1s)
-  stage = tab.bounding_box(css("#stage"))
-  bubbles = tab.bounding_boxes(css(".bubble rect"))
-  expect bubbles.size == 8
-  for i, bubble in bubbles {
-    expect encloses(stage, bubble) and not bubbles[..i].any(other => other.overlaps(bubble))
-  }
-
+  expect_bubbles_whole(tab, ".bubble", 8)
   expect_all_in_sight(tab, window_of(568, 320))
+
+  for (width, height) in [(320, 568), (390, 844), (640, 900), (641, 900)] {
+    tab.resize(width, height)
+    wait(1s)
+    expect_bubbles_whole(tab, ".bubble", 8)
+  }
 }
 
 test "the King is in sight after any change of shape, however the page was scrolled" {
@@ -237,4 +246,17 @@ test "on an upright phone, a demand pushes no button or card lower than on an or
       expect box.y + box.height < limit
     }
   }
+}
+
+test "an upright phone shows four jeers in the hall whole, without a swipe" {
+  set_time_limit(240s)
+  tab = open_blank_tab()
+  tab.resize(390, 844)
+  tab.visit("/?grudge=7")
+  tab.click("Turn sound off")
+  tab.click("Ask for a table")
+  press_at(tab, [(790, "3"), (830, "p")])
+  wait(1s)
+  expect tab.has_text(css("#stage"), "died?")
+  expect_bubbles_whole(tab, ".bubble.rude", 4)
 }
