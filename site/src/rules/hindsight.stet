@@ -17,14 +17,35 @@ pub fn chances(played: Evening) -> List<Chance> {
       seal: seals.seal_at_stake(replay),
     })
 
-    for slip in played.slips {
-      if slip.clue.is_ploy and slip.at == replay.now { replay.try_ploy(slip.clue) }
-    }
-
-    replay.tick()
+    replay = moved_on(replay, played)
   }
 
   found
+}
+
+// Plays the evening again with the same ploys, and throws off the cloak at this tick.
+pub fn revealed_at(played: Evening, at: Tick) -> Evening {
+  var replay = Evening.of(played.occasion())
+  for _ in 0..at { replay = moved_on(replay, played) }
+  replay.throw_off_cloak()
+  replay
+}
+
+// Tries whatever ploy the player tried at this tick, and goes on to the next.
+fn moved_on(take replay: Evening, played: Evening) -> Evening {
+  for slip in played.slips {
+    if slip.clue.is_ploy and slip.at == replay.now { replay.try_ploy(slip.clue) }
+  }
+
+  replay.tick()
+  replay
+}
+
+// A chance counts as missed unless the player's own reveal scored and earned the same.
+pub fn was_missed(best: Chance, played: Evening) -> Bool {
+  not (played.is_revealed
+    and tableau.score(played) == best.points
+    and seals.seal_of(played) == best.seal)
 }
 
 // In a grudge, only a chance of a seal counts. If several are as good, this is the earliest.

@@ -1,6 +1,6 @@
 import ./clues { Clue }
 import ./evening { EveningNumber }
-import ./grudges { Grudge }
+import ./grudges { Grudge, Occasion }
 import ./helpers { run_to }
 
 test "hindsight gives what a reveal really scores, earlier or later" (
@@ -57,4 +57,34 @@ test "the best chance is the earliest of the highest that count" {
   ]
   expect best_of(choices, true)?.at == 6 and best_of(choices, false)?.at == 5
   expect best_of(choices[1..2], true) is none
+}
+
+// Tries each ploy that's due before this tick, and then throws off the cloak.
+fn played_until(occasion: Occasion, ploys: [(Clue, Int)], ends_at: Int) -> Evening {
+  var evening = Evening.of(occasion)
+  for (ploy, at) in ploys.filter(((_, at)) => at < ends_at).sorted_by(((_, at)) => at) {
+    run_to(edit evening, at)
+    evening.try_ploy(ploy)
+  }
+
+  run_to(edit evening, ends_at)
+  evening.throw_off_cloak()
+  evening
+}
+
+test "the best chance is shown just as if the player had taken it, and scores what the chart said" (
+  occasion: Occasion,
+  times: (Tick, Tick, Tick),
+  ends_at: Tick,
+) {
+  planned: List<(Clue, Int)> = [(:soup, times.0), (:anthem, times.1), (:coin, times.2)]
+  played = played_until(occasion, planned, ends_at)
+  best = best_of(chances(played), played.grudge is not none) else return
+  shown = revealed_at(played, best.at)
+
+  taken = played_until(occasion, planned.filter(((_, at)) => at < ends_at), best.at)
+  expect shown.is_revealed and shown.now == best.at and not was_missed(best, taken)
+  expect shown.slips == taken.slips and tableau.captions(shown) == tableau.captions(taken)
+  expect tableau.score(shown) == best.points and seals.seal_of(shown) == best.seal
+  expect tableau.captions(shown).sum(caption => caption.points) == best.points
 }

@@ -2,7 +2,6 @@
 import ../rules/clock { Tick, time_of_day }
 import ../rules/evening { Evening }
 import ../rules/hindsight { Chance }
-import ../rules/seals
 import ../rules/tableau
 
 // The evening takes up this width, however long it is, and its highest score this height.
@@ -91,8 +90,7 @@ fn lesson(evening: Evening, best: Chance) -> Text {
     "{best.points} points"
   }
 
-  is_as_good = tableau.score(evening) == best.points and seals.seal_of(evening) == best.seal
-  if evening.is_revealed and is_as_good {
+  if not hindsight.was_missed(best, evening) {
     "No moment {if best.seal is none { "of this evening" } else { "that earns a seal" }} would have scored more."
   } else if best.at < evening.now {
     moment = if is_same_minute { "a moment earlier" } else { "at {time}" }
