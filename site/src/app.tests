@@ -1,5 +1,5 @@
 import test_tabs { BrowserTab, becomes_true, css, open_tab, wait }
-import ./playing { gather_a_crowd, sit_down }
+import ./playing { can_tab_to, gather_a_crowd, sit_down }
 import ./rules/evening { Evening }
 import ./rules/helpers { run_to }
 import ./rules/inn
@@ -175,16 +175,6 @@ test "no key makes a move, or starts the clock, while the rules are open" {
   tab.press("space")
   expect tab.texts(css("#time")) == ["7:05"] and tab.is_visible("Paused. Carry on")
   expect not tab.is_disabled("Order soup")
-}
-
-// Presses Tab until the target has the focus, for at most one round of the page.
-fn can_tab_to(tab: BrowserTab, target: Str) -> Bool {
-  for _ in 0..12 {
-    tab.press("tab")
-    if tab.is_focused(target) { return true }
-  }
-
-  false
 }
 
 test "in a narrow window, the keyboard can go back to the inn and look into the parlor" {

@@ -22,6 +22,12 @@ pub fn press_at(tab: BrowserTab, keys: [(Int, Str)]) {
   }
 }
 
+pub fn play_evening(number: Int, keys: [(Int, Str)]) -> BrowserTab {
+  tab = sit_down(number)
+  press_at(tab, keys)
+  tab
+}
+
 pub fn play_grudge(number: Int, keys: [(Int, Str)]) -> BrowserTab {
   tab = sit_down_at("/?grudge={number}")
   press_at(tab, keys)
@@ -43,6 +49,16 @@ pub fn gather_a_crowd() -> BrowserTab {
   tab.click("Hum the anthem")
   wait(8s)
   tab
+}
+
+// Presses Tab until the target has the focus, for at most one round of the page.
+pub fn can_tab_to(tab: BrowserTab, target: Str) -> Bool {
+  for _ in 0..12 {
+    tab.press("tab")
+    if tab.is_focused(target) { return true }
+  }
+
+  false
 }
 
 // Layout is rounded, so this allows half a pixel.

@@ -1,4 +1,9 @@
 figure {
+  display: flex;
+  flex-wrap: wrap;
+  align-items: center;
+  justify-content: center;
+  gap: 0 0.8rem;
   margin: 0;
   padding: 0.5rem 0.8rem;
   border-radius: 6px;
@@ -6,6 +11,8 @@ figure {
 }
 
 figcaption { margin: 0; color: var(--cream); font-size: 1rem; text-align: center; }
+figcaption:has(+ button) { flex: 1 1 0; max-width: max-content; }
+button { margin-bottom: 0.2rem; border: 1px solid var(--gold); font-size: 1.05rem; }
 svg { display: block; width: 100%; }
 text { fill: var(--faded); font-size: 24px; text-anchor: middle; }
 
@@ -23,6 +30,7 @@ circle.chosen { fill: #ff5a5f; stroke: var(--night); stroke-width: 2; }
   flex-wrap: wrap;
   justify-content: center;
   gap: 0 1rem;
+  width: 100%;
   margin: 0;
   padding: 0;
   color: var(--faded);

@@ -14,7 +14,7 @@ fn Scale.x_of(self, at: Int) -> Int { at * width / @closes_at }
 
 fn Scale.y_of(self, points: Int) -> Int { height - points * height / @top }
 
-pub view Hindsight(evening: Evening) {
+pub view Hindsight(evening: Evening, is_ready: Bool, on.show: Tick) {
   chances = hindsight.chances(evening)
   best = hindsight.best_of(chances, evening.grudge is not none)
   stretches = hindsight.sealed_stretches(chances)
@@ -28,6 +28,9 @@ pub view Hindsight(evening: Evening) {
         none => "With the same ploys, no moment would have earned a seal."
       }
     </figcaption>
+    if best is some(chance) and hindsight.was_missed(chance, evening) {
+      <button disabled={not is_ready} on.click={on.show(chance.at)}>"Show me"</button>
+    }
     <svg
       viewBox="-36 -16 {width + 72} {height + 50}"
       role="img"

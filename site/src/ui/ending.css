@@ -59,6 +59,24 @@ h2 { margin: 0; font-size: 1.6rem; font-style: italic; line-height: 1.15; }
   animation: stamp 0.25s 1s ease-in backwards;
 }
 
+/* The seal is stamped once, and is already there when the player comes back to it. */
+.switched .plaque > :global(.stamp) { animation: none; }
+
+.plaque:has(button) > div { flex: 1; }
+
+.plaque > button {
+  flex: none;
+  width: 6.5rem;
+  height: auto;
+  min-height: 2.75rem;
+  padding: 0.2rem 0.5rem;
+  font-size: 1rem;
+  line-height: 1.1;
+  white-space: normal;
+}
+
+.plaque > button:focus-visible { outline-color: var(--ink); }
+
 .again { display: flex; flex-wrap: wrap; gap: 0.5rem; }
 .again > :global(button) { flex: 1 1 auto; height: 2.6rem; font-size: 1.05rem; }
 #settled { width: 100%; margin: 0; color: var(--gold); font-size: 1.2rem; font-weight: 700; text-align: center; }
@@ -93,9 +111,9 @@ h2 { margin: 0; font-size: 1.6rem; font-style: italic; line-height: 1.15; }
   h2 { font-size: 1.3rem; }
 }
 
-/* Beside the score, a seal would leave the words too little room. */
+/* Beside the score, a seal or a button would leave the words too little room. */
 @media (max-width: 480px) {
-  .plaque:has(:global(.stamp)) { display: grid; grid-template-columns: 1fr auto; gap: 0 0.5rem; }
+  .plaque:has(:global(.stamp), button) { display: grid; grid-template-columns: 1fr auto; gap: 0 0.5rem; }
   .plaque > div { grid-row: span 2; }
   .plaque > :global(.stamp) { grid-area: 2 / 2; width: 3.6rem; margin: 0 auto -0.3rem; }
 }

@@ -5,8 +5,10 @@ import ../art/layout { close_up }
 import ../art/scene { Scene }
 import ../art/stamp { Stamp }
 import ../game
+import ../rules/clock { Tick }
 import ../rules/evening { Evening }
 import ../rules/grudges { Occasion }
+import ../rules/hindsight
 import ../rules/seals
 import ../rules/tableau { Caption }
 import ../saved
@@ -27,51 +29,81 @@ pub view Ending(evening: Evening) {
     @is_ready = true
   }
 
-  // The plaque takes the focus, which in a short window would scroll the picture away.
+  // The picture, the plaque and the cards show this in place of the player's own moment.
+  var chance: Evening? = none
+  var switches = 0
+
+  live shown = @chance else evening
+
+  fn show(at: Tick?) {
+    @chance = at.map(tick => hindsight.revealed_at(evening, tick))
+    @switches += 1
+  }
+
+  // The focus goes to the plaque and not to a button, so a second press of Space can't dismiss the
+  // tableau. In a short window, that would scroll the picture away.
   task show_the_picture {
+    restart on @switches
+
     await next_draw()
+    Window.focus("plaque")
     Window.scroll_into_view("picture")
   }
 
-  (left, right) = in_two_columns(evening)
-  top = bubbles.top_of_last_picture(evening)
+  (left, right) = in_two_columns(@shown)
 
-  <div class="ending" class.revealed={evening.is_revealed}>
+  <div class="ending" class.revealed={@shown.is_revealed} class.switched={@switches > 0}>
     <div class="middle">
-      <div id="picture" class="frame">
-        <svg
-          viewBox="{close_up.left} {top} {close_up.right - close_up.left} {550 - top}"
-          role="img"
-          aria-label="The hall and the gallery, frozen"
-        >
-          <Scene evening={evening}/>
-        </svg>
-      </div>
-      <Plaque evening={evening}/>
+      // Each picture is drawn afresh, or people would slide from one moment to the other.
+      <Picture key={@switches} evening={@shown}/>
+      <Plaque evening={@shown} is_chance={@chance is not none} on.back={show(none)}/>
       if evening.grudge is some(grudge) {
         <Outcome grudge={grudge} evening={evening} is_ready={@is_ready}/>
       }
       <Again occasion={evening.occasion()} is_ready={@is_ready}/>
-      <Hindsight evening={evening}/>
+      <Hindsight evening={evening} is_ready={@is_ready} on.show={show(value)}/>
     </div>
-    <Column captions={left} is_revealed={evening.is_revealed}/>
-    <Column captions={right} is_revealed={evening.is_revealed}/>
+    <Column captions={left} is_revealed={@shown.is_revealed}/>
+    <Column captions={right} is_revealed={@shown.is_revealed}/>
   </div>
 }
 
-// The focus comes here and not to a button, so a second press of Space can't dismiss the tableau.
-view Plaque(evening: Evening) {
-  <div class="plaque" tabindex="-1" autofocus on.keydown.space.prevent={}>
+view Picture(evening: Evening) {
+  top = bubbles.top_of_last_picture(evening)
+
+  <div id="picture" class="frame">
+    <svg
+      viewBox="{close_up.left} {top} {close_up.right - close_up.left} {550 - top}"
+      role="img"
+      aria-label="The hall and the gallery, frozen"
+    >
+      <Scene evening={evening}/>
+    </svg>
+  </div>
+}
+
+view Plaque(evening: Evening, is_chance: Bool, on.back) {
+  <div id="plaque" class="plaque" tabindex="-1" autofocus on.keydown.space.prevent={}>
     <div>
-      <h2>{verdict.headline(evening)}</h2>
-      <p id="summary">{verdict.summary(evening)}</p>
+      if is_chance {
+        <h2>"Your best chance"</h2>
+        <p id="summary">{verdict.summary_of_chance(evening)}</p>
+      } else {
+        <h2>{verdict.headline(evening)}</h2>
+        <p id="summary">{verdict.summary(evening)}</p>
+      }
     </div>
-    if seals.seal_of(evening) is some(seal) { <Stamp seal={seal}/> }
+    if not is_chance and seals.seal_of(evening) is some(seal) { <Stamp seal={seal}/> }
     <p class="total">
       <strong id="score">"{tableau.score(evening)}"</strong> <span id="standing">
-        if game.is_new_best { "your best yet!" } else { "points" }
+        if game.is_new_best and not is_chance { "your best yet!" } else { "points" }
       </span>
     </p>
+    if is_chance {
+      <button on.keydown.space={event.stop_propagation()} on.click={on.back()}>
+        "Back to my moment"
+      </button>
+    }
   </div>
 }
 

@@ -1,6 +1,7 @@
 // What history makes of the evening.
 import ../rules/clock
 import ../rules/evening { Evening }
+import ../rules/seals
 import ../rules/tableau
 
 table epithet(score: Int) -> Str {
@@ -37,4 +38,10 @@ pub fn summary(evening: Evening) -> Text {
 
   ending = if caught == 0 { "" } else { ", {caught} of them mid-insult" }
   "{opening} before {witnesses} of the {captions.size} staff{ending}."
+}
+
+// A chance that wasn't taken gets no stamp, so its seal is named instead.
+pub fn summary_of_chance(chance: Evening) -> Text {
+  seal = seals.seal_of(chance) else return summary(chance)
+  "{summary(chance)} That would have earned a {seal.name} seal."
 }
