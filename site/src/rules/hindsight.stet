@@ -8,9 +8,27 @@ pub data Chance { at: Tick, points: Int, seal: Seal? = none }
 
 // Plays the evening again with the same ploys, but keeps the cloak on until closing.
 pub fn chances(played: Evening) -> List<Chance> {
+  // The chart has every moment before closing, and promises just what showing that moment gives.
+  claim result.size == played.closes_at()
+  claim every i, chance in result {
+    shown = revealed_at(played, chance.at)
+    chance.at == i
+      and chance.points == tableau.score(shown)
+      and chance.points == tableau.captions(shown).sum(caption => caption.points)
+      and chance.seal == seals.seal_of(shown)
+  }
+
   var replay = Evening.of(played.occasion())
   var found = List<Chance>()
   while not replay.is_over() {
+    invariant identical(replay, replayed(played, replay.now))
+    invariant found.size == replay.now and not replay.is_revealed
+    invariant every i, chance in found {
+      chance.at == i
+        and chance.points == tableau.score(revealed_at(played, chance.at))
+        and chance.seal == seals.seal_of(revealed_at(played, chance.at))
+    }
+
     found.push(Chance {
       at: replay.now,
       points: tableau.stakes(replay),
@@ -25,10 +43,37 @@ pub fn chances(played: Evening) -> List<Chance> {
 
 // Plays the evening again with the same ploys, and throws off the cloak at this tick.
 pub fn revealed_at(played: Evening, at: Tick) -> Evening {
+  claim identical(result, revealed(replayed(played, at)))
+  claim result.occasion() == played.occasion()
+  claim if at < played.closes_at() { result.is_revealed and result.now == at }
+
+  // It has no ploy that the player didn't try, or hadn't tried yet.
+  claim every slip in result.slips {
+    not slip.clue.is_ploy or (played.slips.has(slip) and slip.at < at)
+  }
+
   var replay = Evening.of(played.occasion())
-  for _ in 0..at { replay = moved_on(replay, played) }
+  for tick in 0..at {
+    invariant identical(replay, replayed(played, tick))
+
+    replay = moved_on(replay, played)
+  }
+
+  revealed(replay)
+}
+
+fn revealed(take replay: Evening) -> Evening {
   replay.throw_off_cloak()
   replay
+}
+
+// The replay after this many ticks. The chart and the picture agree because both follow this.
+spec fn replayed(played: Evening, ticks: Int) -> Evening {
+  if ticks <= 0 {
+    Evening.of(played.occasion())
+  } else {
+    moved_on(replayed(played, ticks - 1), played)
+  }
 }
 
 // Tries whatever ploy the player tried at this tick, and goes on to the next.
