@@ -15,11 +15,13 @@ fn Scale.x_of(self, at: Int) -> Int { at * width / @closes_at }
 fn Scale.y_of(self, points: Int) -> Int { height - points * height / @top }
 
 pub view Hindsight(evening: Evening, is_ready: Bool, on.show: Tick) {
-  chances = hindsight.chances(evening)
-  best = hindsight.best_of(chances, evening.grudge is not none)
-  stretches = hindsight.sealed_stretches(chances)
+  // This plays the whole evening, so it mustn't be done again when the button wakes up.
+  live chances = hindsight.chances(evening)
+
+  best = hindsight.best_of(@chances, evening.grudge is not none)
+  stretches = hindsight.sealed_stretches(@chances)
   closes_at = evening.closes_at()
-  scale = Scale { closes_at, top: max(chances.map(chance => chance.points).max() else 0, 1) }
+  scale = Scale { closes_at, top: max(@chances.map(chance => chance.points).max() else 0, 1) }
 
   <figure>
     <figcaption>
@@ -36,9 +38,12 @@ pub view Hindsight(evening: Evening, is_ready: Bool, on.show: Tick) {
       role="img"
       aria-label="What the crown was worth at each moment"
     >
-      <polygon class="past" points={outline(chances[..min(evening.now + 1, chances.size)], scale)}/>
+      <polygon
+        class="past"
+        points={outline(@chances[..min(evening.now + 1, @chances.size)], scale)}
+      />
       if evening.is_revealed {
-        <polygon class="future" points={outline(chances[evening.now..], scale)}/>
+        <polygon class="future" points={outline(@chances[evening.now..], scale)}/>
       }
       for (first, last) in stretches key first {
         (left, right) = (scale.x_of(first), scale.x_of(last))
