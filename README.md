@@ -124,6 +124,10 @@ Turning the phone loses nothing, and scrolls back to the King.
   offered whenever this ending is short of gold, even if an earlier one earned it.
 - If the grudge just played is the only one without a seal, "Next grudge" opens it again.
 - "Another evening" is always an ordinary one, even after a grudge.
+- A missed chance's cards list what had happened by then in that playing of the evening. If it's later
+  than your reveal, they can list slights that your own ending never came to.
+- "Show me" stays while the chance is up, and pressing it again brings the picture back into sight. Either
+  button puts the focus on the plaque, and "Back to my moment" doesn't wait a second.
 
 ## The rules that it keeps
 
@@ -169,6 +173,11 @@ These hold for every evening, whatever the player does.
 - **Until closing, a grudge plays as its ordinary evening does.** The two begin alike, and each tick,
   allowed ploy and reveal keeps them alike. A barred ploy changes nothing, not even a pause. No grudge
   runs past its closing time.
+- **A missed chance scores what the chart said.** The chart has every moment before closing. Each one's
+  points and seal are those of the reveal that's made to show it, whose captions add up to those points.
+  That reveal is in the same evening or grudge, at that very tick, with no ploy that you hadn't tried by
+  then. That it has all those you had tried is only tested. Looking at it earns nothing, since only the
+  evening in which the player threw off the cloak is ever recorded.
 
 ### Where the proofs stop
 
@@ -207,13 +216,18 @@ No rule is left to a check at run time.
 - **What a grudge shows.** The names and numbers in each kind of failure, the seal on the cloak's button,
   the stamp, the list and the links are read back for chosen evenings. The chart's marks are compared
   with a real reveal at every tick, for generated grudges and ploys.
+- **"Show me".** For generated evenings, grudges and ploys, the best chance is compared with a real reveal
+  at that tick. When the button is offered, that it shows the chart's chance, the plaque, the cards, the
+  keyboard and that your own ending comes back as it was are read back for chosen evenings. That the
+  picture comes into sight is measured in four windows.
 - **The last picture.** Where people stand, and that every bubble is inside the frame, is checked at
   every moment of generated evenings. The drawings themselves are measured in Chromium, for 19 endings.
 - **The sideways layout.** It's measured in Chromium on both sides of each size at which the layout
   changes. Those sizes were found with Liberation Serif, and another font may want a few pixels more.
   A grudge is measured at the same sizes with the longest demand, and on five upright phones.
-  That bubbles stay in sight and apart is checked at every moment of generated evenings.
-- Where the walls and ladders divide the rooms, and what the chart says other moments would score.
+  That bubbles stay in sight and apart, either way up, is checked at every moment of generated evenings.
+  On upright phones they're measured for two crowds.
+- Where the walls and ladders divide the rooms, and that the chart's replay matches the evening as played.
 - The clock's pace. How long to wait after a late timer is tested apart from the page, since a page
   test's timers are never late. The two together were timed by hand.
 - The keys, what Tab reaches, what starts or ends a pause, "your best yet", two tabs at once, a tab
@@ -232,7 +246,7 @@ In site/src:
 - rules/ is the game, with its claims, and has no vars or views. Start at evening.stet. The
   grudges' terms are in grudges.stet, and their demands in seals.stet.
 - words/ has what everyone says, art/ draws the inn, and ui/ has the controls and the ending.
-  ui/screen.stet says which windows get the sideways layout.
+  ui/screen.stet says which windows get the sideways layout, and which show only part of the inn.
 - game.stet and saved.stet hold the page's state. app.stet puts the page together, and has the claims
   about its handlers and tasks.
 
