@@ -135,63 +135,54 @@ Turning the phone loses nothing, and scrolls back to the King.
 
 These hold for every evening, whatever the player does.
 
-- **Each slight belongs to one person, and scores at most once, only if they see the reveal.** A slight
-  is only ever recorded against its owner, and only once. A person's points are exactly their
-  slights that still stand, plus 25 if they're mid-insult, if they're in the hall or the gallery at
-  the reveal, and nothing otherwise. The score is the sum of the captions' points, and is what was at
-  stake at that moment.
-- **Staff change their behavior only because of clues.** At each tick, a person either does exactly what
-  they'd have done with nobody else in the inn, or learns one new clue and reacts to that alone. That
-  clue is one that the King is giving within the range stated above, or one that the teller, who is
-  in the same room, knew first. Whoever is in range of a new clue notices one, and nobody knows a clue
-  that the King hasn't given. A ploy does nothing but give a clue. Only somebody who knows of a ploy
-  comes to stare. A person is contrite exactly when they know enough clues to guess, and then commits
-  no more slights. Nobody else makes amends. Left alone, a person takes the same next step whatever
-  the clock says.
-- **The captions list only what happened.** Everyone starts with a clean record. It gains a slight or
-  amends only at the tick when they begin it, and a caption's list is that record. Both are done in the
-  slight's own room, and amends come after the slight. A guess is put down only to clues that the
-  person learned. The tableau's two columns hold each caption once.
-- **A forecast is given just when its ploy can be tried.** It plays a copy of the evening with that one
-  ploy added, until the ploy fades or the inn closes. It counts nobody who has guessed already or
-  wouldn't hear, and warns only of hearers who would guess. That it misses nobody is only tested.
-- **The tableau is frozen.** After the reveal or closing, no tick or move changes that evening.
-- **The page plays fair.** No time passes before the player sits down or during a pause, and an evening
-  that's under way can't be swapped for another. Among all the page's handlers and tasks, only the
-  clock's task ticks, and only the shortcuts and the move's own button try a ploy or throw off the
-  cloak. Only the welcome and the ending begin an evening, and only the list of grudges and the ending
-  go back to the welcome.
-- **The best score is earned.** Recording an evening keeps the higher of its score and the old best,
-  and switching the sound leaves that alone. The page records an evening only straight after the
-  player's move to throw off the cloak in it, and writes to storage for nothing but these two and the seals.
+- **Each slight belongs to one person, and scores at most once, only if they see the reveal.** Somebody in
+  the hall or the gallery scores exactly their slights that still stand, plus 25 if they're mid-insult.
+  Anybody else scores nothing. The score is the sum of the captions' points, and is what was at stake
+  at that moment.
+- **Staff change their behavior only because of clues.** At each tick, a tenth of a second, a person either
+  does what they'd have done alone in the inn, or learns one new clue and reacts only to that. The hour
+  makes no difference to them, and a ploy does nothing but give a clue.
+- **No clue comes from nowhere.** A person learns a clue only by being in its range while the King gives it,
+  or from somebody in the same room who knew it first. Whoever is in range of a new clue notices one. Only
+  somebody who knows of a ploy comes to stare.
+- **A person guesses exactly when they know enough clues.** They then commit no more slights. Nobody else
+  makes amends.
+- **The captions list only what happened.** Everyone starts with a clean record. A slight, or the amends
+  for it, goes on the record only as they begin it, in that slight's own room. Amends come after the slight.
+  Each person has one caption, which lists that record, and puts a guess down only to clues that they learned.
+- **A forecast is given exactly when its ploy can be tried,** and counts nobody who has guessed already.
+  Everyone who "would guess" is among those who "would hear". That those are the people who really would
+  hear and guess is only tested.
+- **The tableau is frozen.** After the reveal or closing, nothing changes that evening.
+- **The page plays fair.** No time passes before you sit down or during a pause, and an evening that's under
+  way can't be swapped for another. Only the clock moves time on. Only a move's own key or button tries a
+  ploy or throws off the cloak.
 - **A seal is earned exactly when the reveal meets its grudge's demand,** and is gold exactly when the
   score also reaches the gold mark. An ordinary evening earns none, and nor does a cloak that stays on.
-- **No seal is lowered or lost.** Recording an evening gives its grudge the better of the old seal and
-  the new, and leaves the others alone. The page records one only after the player's move to throw off
-  the cloak in that evening. The next grudge is the nearest without a seal, and there's none only when
-  all seven have one.
-- **Until closing, a grudge plays as its ordinary evening does.** The two begin alike, and each tick,
-  allowed ploy and reveal keeps them alike. A barred ploy changes nothing, not even a pause. No grudge
-  runs past its closing time.
-- **A missed chance scores what the chart said.** The chart has every moment before closing. Each one's
-  points and seal are those of the reveal that's made to show it, whose captions add up to those points.
-  That reveal is in the same evening or grudge, at that very tick, with no ploy that you hadn't tried by
-  then. That it has all those you had tried is only tested. Looking at it earns nothing, since only the
-  evening in which the player threw off the cloak is ever recorded.
+- **Recording an evening never lowers the best score or a seal.** It keeps the higher score, gives that
+  grudge the better seal, and leaves the other grudges alone. Switching the sound leaves the best score alone.
+- **A score or a seal is recorded only straight after you throw off the cloak,** so looking at a missed
+  chance earns nothing. That what's saved is that reveal's own score and seal is only tested.
+- **The next grudge is the next without a seal,** wrapping round. There's none only when all seven have one.
+- **Until closing, a grudge plays as its ordinary evening does,** given the same allowed moves. A barred
+  ploy changes nothing, and doesn't even end a pause. No grudge runs past its closing time.
+- **A missed chance scores what the chart said.** The chart gives each moment before closing the points and
+  the seal of a replay in which the cloak comes off then, and that replay's cards add up to those points. It
+  replays the same evening or grudge, with no ploy that you hadn't tried by then. That it has all those
+  you had tried, and that "Show me" opens the moment that the chart names, are only tested.
 
 ### Where the proofs stop
 
-- They're about slights, clues and rooms, and not the words for them or what a view draws.
+- They're about slights, clues and rooms, and not the words for them or what the page draws.
 - They take as given whose each slight is, its room and its points (10 to 30), how many clues each
   person needs, which room a place is in, and which evening each grudge is.
-- The rules on fair play, the best score and keeping seals are claims on the methods of `Sitting`,
-  `Saved` and `Collection`, and on who may call those. They wouldn't stop game.stet or saved.stet
-  from putting back an older copy of the whole value, or a function beside those methods from writing a
-  field. That the shortcuts' code runs only for a key, and a button's, the welcome's or the ending's only
-  for a click, is tested. They also rely on Stet's experimental model of a page.
+- The rules on fair play and on recording cover each move and each change to a save, and which part of the
+  page may make it. They wouldn't stop new code from going round those, as by putting back an older copy
+  of the evening or the save. That a key's or a button's code runs only when it's pressed is only tested.
+  These rules also rely on Stet's experimental model of a page.
 - Storage is the browser's. A player can edit the best score or the seals, and if two tabs save within a
-  few milliseconds, one save may be lost. The seals have a key of their own, so that a tab that's still
-  running the game from before the grudges can't drop them.
+  few milliseconds, one save may be lost. If the browser refuses to save, the page says so. The seals have a
+  key of their own, so that a tab that's still running the game from before the grudges can't drop them.
 
 No rule is left to a check at run time.
 
