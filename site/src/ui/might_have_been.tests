@@ -1,0 +1,85 @@
+// Reads a missed chance's words, to see that only what happened is told as fact.
+import test_tabs { BrowserTab, css, wait }
+import ../playing { play_evening, play_grudge }
+
+with test_tabs
+
+fn show_me(tab: BrowserTab) {
+  wait(1s)
+  tab.click("Show me")
+}
+
+// Each slight on the cards, with its time, and without its amends or its points.
+fn slights_on_cards(tab: BrowserTab) -> List<Text> {
+  times = tab.texts(css("article time"))
+  charges = tab.texts(css("article time + span s, article time + span:not(:has(s))"))
+  List.filled_by(times.size, i => "{times[i]} {charges[i]}").sorted()
+}
+
+fn is_supposed(words: Str) -> Bool { words.lower_ascii().contains("would have") }
+
+test "a later chance tells what came after the reveal as what would have happened" {
+  set_time_limit(120s)
+  tab = play_evening(1, [(160, "space")])
+  wait(1s)
+  (own_ending, own_slights) = (tab.screen(), slights_on_cards(tab))
+  expect tab.texts(css("#score")) == ["190"] and own_slights.size == 7
+  tab.click("Show me")
+  expect tab.texts(css("#summary, #score")) == [
+    "At 11:05 the cloak would have come off before 5 of the 7 staff, 1 of them mid-insult.",
+    "415",
+  ]
+
+  expect slights_on_cards(tab).filter(slight => not is_supposed(slight)) == own_slights
+  expect slights_on_cards(tab).count(slight => is_supposed(slight)) == 23
+  expect tab.texts(css("#caption-innkeeper :is(.points, li)")) == [
+    "70",
+    "7:09 Called the King “your sort” 20",
+    "7:33 Moved the King next to the drain 10",
+    "10:20 Would have sold the King's horse for a shilling 30",
+    "10:51 Would have charged the King rent for his chair 10",
+  ]
+
+  expect tab.texts(css("#caption-landlady :is(.points, li)")) == [
+    "0",
+    "7:39 Referred to the King as “it” would have made amends at 10:17",
+    "8:32 Would have given the King's bed to a poodle would have made amends at 10:00",
+    "9:32 Would have offered the King half a pigsty would have made amends at 10:54",
+  ]
+
+  expect tab.has_text(css("#caption-landlady .guess"), "Would have guessed at 9:35, from the gold")
+  expect tab.texts(css("#caption-maid small"))
+    == ["the chambermaid, would have been safe in the loft"]
+  tab.click("Back to my moment")
+  expect tab.screen() == own_ending
+}
+
+test "a slight at the very moment of the reveal is fact, and one in the next minute isn't" {
+  tab = play_grudge(2, [(300, "1"), (310, "space")])
+  expect tab.texts(css("#time, #score")) == ["8:17", "280"]
+  show_me(tab)
+  expect tab.has_text(css("#summary"), "At 8:25") and tab.texts(css("#score")) == ["495"]
+  expect slights_on_cards(tab).has("8:17 Told the King that the King would flog him")
+  expect slights_on_cards(tab).filter(slight => is_supposed(slight)) == [
+    "8:18 Would have offered the King half a pigsty",
+    "8:22 Would have called the King a flea-bitten wreck",
+    "8:22 Would have poured soup into the royal lap",
+    "8:25 Would have mistaken the King for laundry",
+  ]
+}
+
+test "an earlier chance's slights are all fact, but its reveal and its catches aren't" {
+  set_time_limit(120s)
+  tab = play_evening(3, [(1150, "space")])
+  show_me(tab)
+  expect tab.texts(css("#summary, #score")) == [
+    "At 10:04 the cloak would have come off before 6 of the 7 staff, 3 of them mid-insult.",
+    "545",
+  ]
+
+  expect slights_on_cards(tab).size == 27
+    and not slights_on_cards(tab).any(slight => is_supposed(slight))
+  for name in ["barmaid", "potboy", "minstrel"] {
+    expect tab.texts(css("#caption-{name} .caught")) == ["Would have been caught mid-insult! 25"]
+  }
+}
