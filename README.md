@@ -53,6 +53,9 @@ it waits a second. There's none if no moment would have scored more, or none wou
   grudge it names the seal in words, with no stamp. It never says "your best yet".
 - "Back to my moment", on that plaque, brings back your own ending. You can go to and fro as often as you
   like, by keyboard too. Every ending opens on your own moment.
+- Only what happened in the evening as you played it is told as fact. A slight, amends or guess from after
+  the very tick of your reveal says "would have" on its card, as does the room that somebody would then have
+  been safe in. So do the reveal on the plaque and being caught mid-insult, in an earlier chance too.
 - The clock, the chart, the ruling, the hint and the other buttons stay with your own ending.
 - The chance scores exactly what the chart said, and its cards add up to that. Looking earns nothing.
 
@@ -124,8 +127,6 @@ Turning the phone loses nothing, and scrolls back to the King.
   offered whenever this ending is short of gold, even if an earlier one earned it.
 - If the grudge just played is the only one without a seal, "Next grudge" opens it again.
 - "Another evening" is always an ordinary one, even after a grudge.
-- A missed chance's cards list what had happened by then in that playing of the evening. If it's later
-  than your reveal, they can list slights that your own ending never came to.
 - "Show me" stays while the chance is up, and pressing it again brings the picture back into sight. Either
   button puts the focus on the plaque, and "Back to my moment" doesn't wait a second.
 

@@ -63,8 +63,8 @@ pub view Ending(evening: Evening) {
       <Again occasion={evening.occasion()} is_ready={@is_ready}/>
       <Hindsight evening={evening} is_ready={@is_ready} on.show={show(value)}/>
     </div>
-    <Column captions={left} is_revealed={@shown.is_revealed}/>
-    <Column captions={right} is_revealed={@shown.is_revealed}/>
+    <Column captions={left} shown={@shown} played={evening}/>
+    <Column captions={right} shown={@shown} played={evening}/>
   </div>
 }
 
@@ -157,10 +157,10 @@ fn link_to(occasion: Occasion) -> Text {
   "{window.location.origin}{window.location.pathname}?{query}"
 }
 
-view Column(captions: List<Caption>, is_revealed: Bool) {
+view Column(captions: List<Caption>, shown: Evening, played: Evening) {
   <div class="column">
     for caption in captions key caption.who {
-      <CaptionCard caption={caption} is_revealed={is_revealed}/>
+      <CaptionCard caption={caption} shown={shown} played={played}/>
     }
   </div>
 }

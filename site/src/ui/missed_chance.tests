@@ -39,7 +39,7 @@ test "the missed chance takes the place of the picture, the plaque and the cards
   tab.click("Show me")
   expect plaque_of(tab) == [
     "Your best chance",
-    "At 10:04 the cloak came off before 6 of the 7 staff, 3 of them mid-insult.",
+    "At 10:04 the cloak would have come off before 6 of the 7 staff, 3 of them mid-insult.",
     "545 points",
   ]
 
@@ -110,7 +110,7 @@ test "a grudge's chance names its seal, but doesn't stamp it, earn it or change 
   tab.click("Show me")
   expect plaque_of(tab) == [
     "Your best chance",
-    "At 10:49 the cloak came off before 7 of the 7 staff, 2 of them mid-insult. "
+    "At 10:49 the cloak would have come off before 7 of the 7 staff, 2 of them mid-insult. "
       + "That would have earned a gold seal.",
     "720 points",
   ]

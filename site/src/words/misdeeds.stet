@@ -91,6 +91,24 @@ pub table charge(slight: Slight) -> Str {
   :luggage         => "Threw the King's luggage out of a window"
 }
 
+// The charge for a slight that the evening never came to. Every charge begins with its verb.
+pub fn supposed_charge(slight: Slight) -> Text {
+  (verb, some(rest)) = charge(slight).cut(' ') else panic("a charge has several words")
+  "Would have {participle(verb.lower_ascii())} {rest}"
+}
+
+table participle(verb: Str) -> Str {
+  "ate"     => "eaten"
+  "blew"    => "blown"
+  "did"     => "done"
+  "gave"    => "given"
+  "mistook" => "mistaken"
+  "sang"    => "sung"
+  "shook"   => "shaken"
+  "threw"   => "thrown"
+  else      => verb
+}
+
 pub table apology(slight: Slight) -> Str {
   :drain           => "I'll have the drain moved at once!"
   :chair_rent      => "The chair is on the house!"

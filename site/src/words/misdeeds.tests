@@ -68,5 +68,19 @@ test "each slight's jeer, charge and apology tell of that slight, and of no othe
   expect Slight.all.filter(other => apology(other).contains(story.apology)) == [slight]
 }
 
+// If a charge is given a new verb, check its participle and add it here.
+test "a slight that never happened is told with its verb's participle" {
+  participles = [
+    "addressed", "asked", "blown", "called", "charged", "declared", "done", "dusted", "eaten",
+    "emptied", "feared", "filled", "found", "given", "let", "made", "mistaken", "mopped", "moved",
+    "offered", "poured", "ranked", "referred", "searched", "served", "set", "shaken", "shot",
+    "sold", "spat", "struck", "sung", "thickened", "thrown", "told", "tugged", "tuned", "valued",
+  ]
+
+  slight = each(Slight.all)
+  rest = charge(slight).cut(' ').1 else ""
+  expect participles.any(verb => supposed_charge(slight) == "Would have {verb} {rest}")
+}
+
 // This can happen at any hour, long after the King has sat down.
 expect charge(:drain) == "Moved the King next to the drain"

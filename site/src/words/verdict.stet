@@ -28,20 +28,25 @@ pub fn summary(evening: Evening) -> Text {
     return "{closing} with the cloak still on, and nobody ever saw the crown."
   }
 
-  captions = tableau.captions(evening)
-  witnesses = captions.count(caption => caption.saw_crown)
-  caught = captions.count(caption => caption.caught_at is not none)
-  opening = "At {clock.time_of_day(evening.now)} the cloak came off"
-  if witnesses == 0 {
-    return "{opening}, and not one of the staff was there to see it."
-  }
-
-  ending = if caught == 0 { "" } else { ", {caught} of them mid-insult" }
-  "{opening} before {witnesses} of the {captions.size} staff{ending}."
+  account_of_reveal(evening, "came off", "was")
 }
 
 // A chance that wasn't taken gets no stamp, so its seal is named instead.
 pub fn summary_of_chance(chance: Evening) -> Text {
-  seal = seals.seal_of(chance) else return summary(chance)
-  "{summary(chance)} That would have earned a {seal.name} seal."
+  account = account_of_reveal(chance, "would have come off", "would have been")
+  seal = seals.seal_of(chance) else return account
+  "{account} That would have earned a {seal.name} seal."
+}
+
+fn account_of_reveal(evening: Evening, came_off: Str, was: Str) -> Text {
+  captions = tableau.captions(evening)
+  witnesses = captions.count(caption => caption.saw_crown)
+  caught = captions.count(caption => caption.caught_at is not none)
+  opening = "At {clock.time_of_day(evening.now)} the cloak {came_off}"
+  if witnesses == 0 {
+    return "{opening}, and not one of the staff {was} there to see it."
+  }
+
+  ending = if caught == 0 { "" } else { ", {caught} of them mid-insult" }
+  "{opening} before {witnesses} of the {captions.size} staff{ending}."
 }

@@ -9,4 +9,6 @@ test "a reveal to an empty hall is an anticlimax" {
   expect headline(evening) == "Osric the Anticlimactic"
   expect summary(evening)
     == "At 7:02 the cloak came off, and not one of the staff was there to see it."
+  expect summary_of_chance(evening)
+    == "At 7:02 the cloak would have come off, and not one of the staff would have been there to see it."
 }
