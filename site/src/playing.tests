@@ -72,3 +72,15 @@ pub fn encloses(outer: BoundingBox, inner: BoundingBox) -> Bool {
 pub fn boxes_of(tab: BrowserTab, selector: Str) -> List<BoundingBox> {
   if tab.count(css(selector)) == 0 { [] } else { tab.bounding_boxes(css(selector)) }
 }
+
+// This is a place on the screen, whatever comes to be there.
+pub data Spot { x: F64, y: F64 }
+
+pub fn middle_of(box: BoundingBox) -> Spot {
+  Spot { x: box.x + box.width / 2.0, y: box.y + box.height / 2.0 }
+}
+
+pub fn point_to(tab: BrowserTab, spot: Spot) {
+  page = tab.bounding_box(css("main"))
+  tab.point_at(css("main"), spot.x - page.x, spot.y - page.y)
+}
