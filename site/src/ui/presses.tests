@@ -1,6 +1,7 @@
 // A press does what its button or key said when it was aimed, whatever the staff do meanwhile.
-import test_tabs { BrowserTab, css, wait }
-import ../playing { middle_of, play_grudge, point_to, sit_down }
+import random
+import test_tabs { BrowserTab, becomes_true, css, wait }
+import ../playing { middle_of, play_grudge, point_to, sit_down, sit_down_at }
 
 with test_tabs
 
@@ -37,4 +38,35 @@ test "a click on a ploy counts, though its warning goes from under it" {
   wait(98.75s)
   click_as_words_go(tab, "#forecast-coin b", "1 would guess!")
   expect tab.texts(css("#forecast-coin")) == ["Used"]
+}
+
+// The mouse goes down on some part of the button, and stays down for as long as it takes the button
+// to lose a part, or for five seconds. The last part is the likeliest to go, so it's often chosen.
+fn click_slowly(tab: BrowserTab, button: Str, edit dice: random.Rng) {
+  inside = css("{button} :is(strong, span, small, b)")
+  parts = tab.bounding_boxes(inside)
+  part = if dice.chance(0.7) { parts.last() } else { dice.choice(parts) }
+  point_to(tab, middle_of(part else panic("a button has words")))
+  tab.pointer_down()
+  _ = becomes_true(5s, () => tab.count(inside) < parts.size)
+  tab.pointer_up()
+}
+
+test "a slow click on any part of any move's button makes that move" {
+  set_time_limit(120s)
+  var dice = random.new(each(0..8))
+  tab = sit_down_at(
+    "/?{dice.choice(["grudge=1", "grudge=7", "evening={dice.between(1, 9999)}"]) else ""}"
+  )
+  wait(100ms * dice.between(100, 700))
+  var ploys: List<Text> = ["soup", "anthem", "coin"]
+  dice.shuffle(edit ploys)
+  for ploy in ploys {
+    click_slowly(tab, "#ploy-{ploy}", edit dice)
+    expect tab.texts(css("#forecast-{ploy}")) == ["Used"]
+    wait(3.1s)
+  }
+
+  click_slowly(tab, ".reveal", edit dice)
+  expect tab.count(css("#majesty")) == 1
 }
