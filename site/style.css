@@ -29,6 +29,9 @@ main {
   color: var(--cream);
 }
 
+/* A browser drops a click if what the mouse went down on has gone by the time it comes up. */
+button * { pointer-events: none; }
+
 .desk {
   display: grid;
   grid-template-columns: minmax(0, 1fr);
