@@ -1,7 +1,7 @@
 // A press does what its button or key said when it was aimed, whatever the staff do meanwhile.
 import random
 import test_tabs { BrowserTab, becomes_true, css, wait }
-import ../playing { middle_of, play_grudge, point_to, sit_down, sit_down_at }
+import ../playing { can_tab_to, middle_of, play_grudge, point_to, sit_down, sit_down_at }
 
 with test_tabs
 
@@ -69,4 +69,35 @@ test "a slow click on any part of any move's button makes that move" {
 
   click_slowly(tab, ".reveal", edit dice)
   expect tab.count(css("#majesty")) == 1
+}
+
+// The mouse goes down on the button, slides off it and is let go.
+fn call_off_click(tab: BrowserTab, button: Str) {
+  tab.hover(button)
+  tab.pointer_down()
+  tab.point_at(css("#time"), 5.0, 5.0)
+  tab.pointer_up()
+}
+
+test "Space throws off the cloak after a click on a ploy was called off" {
+  set_time_limit(120s)
+  tab = sit_down(3)
+  tab.resize(1366, 768)
+  wait(72.05s)
+  call_off_click(tab, "Drop a coin")
+  wait(1.9s)
+  expect tab.has_text(css("#forecast-coin"), "would hear")
+  tab.press("space")
+  expect tab.texts(css("#score")) == ["545"]
+}
+
+test "Space tries a ploy that Tab has gone to, and the cloak stays on until the next" {
+  set_time_limit(120s)
+  tab = sit_down(3)
+  wait(72.05s)
+  expect can_tab_to(tab, "Drop a coin")
+  tab.press("space")
+  expect tab.texts(css("#forecast-coin")) == ["Used"] and tab.count(css("#score")) == 0
+  tab.press("space")
+  expect tab.count(css("#score")) == 1
 }
