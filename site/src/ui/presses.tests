@@ -101,3 +101,31 @@ test "Space tries a ploy that Tab has gone to, and the cloak stays on until the 
   tab.press("space")
   expect tab.count(css("#score")) == 1
 }
+
+type Feint = slide_off | right_click
+
+test "no button takes Space from the cloak, whatever the mouse has done short of a click" {
+  set_time_limit(120s)
+  tab = sit_down(3)
+  wait(1s)
+  tab.press("p")
+  button = tab.bounding_boxes(css("button"))[each(0..8)]
+  expect tab.count(css("button")) == 8
+  point_to(tab, middle_of(button))
+  match each(Feint.all) {
+    :slide_off => call_off_click(tab, css("button:hover"))
+    :right_click => tab.right_click(css("button:hover"))
+  }
+
+  tab.press("space")
+  expect tab.count(css("#majesty")) == 1
+}
+
+test "calling off a click on a ploy also takes Space from any ploy that Tab had gone to" {
+  tab = sit_down(3)
+  wait(1s)
+  expect can_tab_to(tab, each("Order soup", "Drop a coin"))
+  call_off_click(tab, "Drop a coin")
+  tab.press("space")
+  expect tab.count(css("#majesty")) == 1
+}
