@@ -16,7 +16,8 @@ only been tried in Chromium.
 ## How to play
 
 - **Space** throws off the cloak. Only people in the bright hall and gallery see the crown. Each of
-  their slights scores 10 to 30, and each person caught mid-insult adds 25.
+  their slights scores 10 to 30, and each person caught mid-insult adds 25. Space presses another
+  button only if you've gone to it by keyboard.
 - **1, 2 and 3** are ploys: order soup, hum the anthem, drop a coin. Each works once, and brings
   whoever hears of it to look at you, unless they've guessed. But each is also a clue. All three are
   heard in the hall. The soup also carries to the kitchen, the coin to the parlor, and the anthem to

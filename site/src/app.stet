@@ -144,6 +144,7 @@ view Stage() {
       <button
         class="paused"
         on.keydown.space={event.stop_propagation()}
+        on.mousedown.prevent={controls.focus_the_inn()}
         on.click={game.toggle_pause()}
       >
         "Paused. Carry on"

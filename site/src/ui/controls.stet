@@ -1,4 +1,5 @@
 // The King's three ploys, and the button that ends it all.
+import browser
 import icons { Icon }
 import widgets/shortcuts { KeyCaps }
 import ../game
@@ -14,8 +15,15 @@ pub table Ploy | clue: Clue | label: Str       | reach: Str | keys: shortcuts.Ke
   coin         | :coin      | "Drop a coin"    | "parlor"   | "3"
 }
 
+// Space presses whichever button has the focus, so the mouse mustn't leave it on one. This doesn't
+// scroll, since that would move the button from under the pointer.
+pub fn focus_the_inn() {
+  stage = document.get_element_by_id("stage") else panic("the stage is drawn")
+  stage.focus(prevent_scroll: true)
+}
+
 pub view Controls() {
-  <div class="controls">
+  <div class="controls" on.mousedown.prevent={focus_the_inn()}>
     for ploy in Ploy.all { <PloyButton ploy={ploy} evening={game.evening}/> }
     <RevealButton evening={game.evening}/>
   </div>
