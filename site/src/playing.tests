@@ -84,3 +84,9 @@ pub fn point_to(tab: BrowserTab, spot: Spot) {
   page = tab.bounding_box(css("main"))
   tab.point_at(css("main"), spot.x - page.x, spot.y - page.y)
 }
+
+pub fn tap_at(tab: BrowserTab, spot: Spot) {
+  page = tab.bounding_box(css("main"))
+  tab.finger_down(css("main"), spot.x - page.x, spot.y - page.y)
+  tab.finger_up()
+}
