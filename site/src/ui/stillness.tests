@@ -1,6 +1,7 @@
 // During an evening, the four buttons keep their places and sizes.
-import test_tabs { BoundingBox, BrowserTab, css, wait }
-import ../playing { middle_of, sit_down, tap_at }
+import random
+import test_tabs { BoundingBox, BrowserTab, css, open_blank_tab, wait }
+import ../playing { encloses, middle_of, sit_down, tap_at }
 
 with test_tabs
 
@@ -28,4 +29,66 @@ test "on a narrow phone, the buttons hold still at every tick until midnight" {
     wait(100ms)
     expect buttons_of(tab) == first
   }
+}
+
+// The words have least room in these, which are the narrowest of each layout.
+const tight_windows: List<(Int, Int)> = [
+  (320, 568), (344, 700), (361, 640), (568, 320), (641, 900), (1001, 700), (1059, 600),
+]
+
+fn buttons_in(tab: BrowserTab, window: (Int, Int)) -> List<BoundingBox> {
+  tab.resize(window.0, window.1)
+  buttons = buttons_of(tab)
+
+  // It mustn't hold still by letting its words hang out.
+  expect tab.bounding_boxes(css(".reveal :is(strong, small, #stakes)"))
+    .all(words => encloses(buttons[3], words))
+  buttons
+}
+
+test "in any window, the buttons stay where they began, whatever happens at the inn or in another tab" {
+  set_time_limit(480s)
+  seed = each(0..4)
+  var dice = random.new(seed)
+  tab = open_blank_tab()
+  if seed < 2 { tab.add_touch_screen() }
+  tab.visit(
+    if seed % 2 == 0 { "/?evening={dice.between(1, 9999)}" } else { "/?grudge={seed * 2 + 1}" }
+  )
+  tab.click("Turn sound off")
+  tab.click("Ask for a table")
+  windows =
+    tight_windows + List.filled_by(5, _ => (dice.between(320, 1500), dice.between(320, 1000)))
+  first = windows.map(window => buttons_in(tab, window))
+
+  for key in ["1", "p", "p", "2", "", "3", ""] {
+    wait(100ms * dice.between(60, 160))
+    if not key.is_empty() { tab.press(key) }
+    if key == "2" {
+      tab.store(:local, "king-orders-soup", `{"best_score":1000,"is_muted":true}`)
+    }
+
+    wait(100ms * dice.between(0, 30))
+    for i, window in windows { expect buttons_in(tab, window) == first[i] }
+  }
+}
+
+test "a page that has been scrolled stays there, however a ploy is tried" {
+  set_time_limit(120s)
+  tab = sit_down(3)
+  (width, height) = each((320, 568), (568, 320))
+  tab.resize(width, height)
+  wait(1s)
+  tab.scroll_by(css("main"), 0.0, if width < height { 250.0 } else { 50.0 })
+  wait(1s)
+  first = buttons_of(tab)
+  tap_at(tab, middle_of(first[0]))
+  wait(4s)
+  expect buttons_of(tab) == first
+  tab.click("Hum the anthem")
+  wait(4s)
+  expect buttons_of(tab) == first
+  tab.press_in("Drop a coin", "space")
+  wait(4s)
+  expect buttons_of(tab) == first and tab.texts(css(".ploy small")) == ["Used", "Used", "Used"]
 }
