@@ -94,6 +94,9 @@ A grudge is a set evening, with a demand that the reveal must meet.
 
 ## On a phone
 
+During an evening, in any window from 320 wide up, the ploys and the cloak's button keep their places and
+sizes unless you scroll, resize or turn it.
+
 During an evening, an upright phone shows the hall and the gallery with their bubbles whole, as a sideways
 one does. The other rooms need a swipe.
 

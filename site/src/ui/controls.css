@@ -1,6 +1,7 @@
+/* The buttons must hold still under a finger, so no word that changes has a say in their sizes. */
 .controls {
   display: grid;
-  grid-template-columns: repeat(3, 1fr) 1.75fr;
+  grid-template-columns: repeat(3, minmax(0, 1fr)) minmax(0, 1.75fr);
   gap: 0.5rem;
 }
 
@@ -44,6 +45,8 @@ small {
   display: flex;
   align-items: center;
   gap: 0.8rem;
+  contain: size;
+  padding-block: 0;
   border: 2px solid #fff0b8;
   background: linear-gradient(#ffdc73, #e5a92f);
   box-shadow: 0 0 1.4rem #f3c65244;
@@ -52,7 +55,7 @@ small {
 
 .reveal:hover { filter: brightness(1.07); }
 .reveal > :global(svg) { flex: none; width: 2.2rem; height: 2.2rem; }
-.reveal strong { font-size: 1.25rem; }
+.reveal strong { font-size: 1.25rem; line-height: 1.15; }
 .reveal small { font-size: 0.95rem; }
 .reveal b { color: #8c1220; }
 
@@ -83,16 +86,27 @@ small {
   .ploy small { font-size: 0.75rem; }
 }
 
+/* Beside three digits, the cloak's name takes two lines. */
+@media (1000px < width <= 1090px) {
+  .reveal { min-height: 5.8rem; }
+}
+
 @media (max-width: 1000px) {
-  .controls { grid-template-columns: repeat(3, 1fr); }
+  .controls { grid-template-columns: repeat(3, minmax(0, 1fr)); }
   .reveal { grid-column: 1 / -1; order: -1; }
 }
 
 @media (max-width: 640px) {
   .ploy { grid-template-rows: auto 3.1rem; padding: 0.4rem 0.5rem; font-size: 0.88rem; }
   .ploy small { font-size: 0.78rem; }
-  :global(.demanding) .reveal { gap: 0.4rem; padding-inline: 0.5rem; }
+  .reveal { gap: 0.4rem; padding-inline: 0.5rem; }
+  .reveal strong { font-size: min(1.25rem, 6.25vw); }
   .ploy :global(svg), strong :global(kbd) { display: none; }
+}
+
+/* Beside the crown, the longest words wouldn't fit. */
+@media (width < 22.5em) {
+  .reveal > :global(svg) { display: none; }
 }
 
 :global(.sideways) .controls {
@@ -124,7 +138,7 @@ small {
 
 /* The cloak's button has a line more than the ploys. */
 :global(.sideways.demanding) .controls {
-  grid-template-rows: repeat(3, minmax(44px, 1fr)) minmax(min-content, 1fr);
+  grid-template-rows: repeat(3, minmax(44px, 1fr)) minmax(3.8rem, 1fr);
 }
 
 :global(.sideways.demanding) .reveal { gap: 0 0.1rem; padding-inline: 0.3rem; }

@@ -39,7 +39,7 @@ view PloyButton(ploy: Ploy, evening: Evening) {
     on.keydown.space={event.stop_propagation()}
     on.click={
       game.try_ploy(ploy.clue)
-      Window.focus("stage")
+      focus_the_inn()
     }
   >
     <strong>

@@ -61,7 +61,11 @@ i {
 
 .known { background: var(--clue); }
 
+/* The news is above the buttons, so it has the same room however long it is. */
 .ticker {
+  display: grid;
+  place-content: center;
+  height: 1.25em;
   margin: 0;
   color: var(--faded);
   font-size: 1.05rem;
@@ -75,7 +79,8 @@ i {
 .contrite { color: var(--mended); }
 
 @media (max-width: 640px) {
-  .ticker { display: grid; place-items: center; min-height: 2.5em; font-size: 0.95rem; }
+  .ticker { height: 2.5em; font-size: 0.95rem; }
 }
 
 :global(.sideways) .ticker, :global(.sideways) .ledger { grid-column: 1 / -1; padding: 0.4rem 0.5rem; }
+:global(.sideways) .ticker { box-sizing: content-box; }

@@ -58,6 +58,11 @@ small { color: var(--faded); }
   #demand { font-size: 0.85rem; line-height: 1.1; }
 }
 
+/* A best score from another tab can make the title wrap, which mustn't move the buttons below. */
+@media (orientation: portrait) and (width <= 440px) {
+  header { grid-template-rows: 2.75rem; column-gap: 0.25rem; padding-inline: 0.5rem; }
+}
+
 :global(.sideways) header {
   grid-area: 1 / 2;
   grid-template-columns: minmax(0, 1fr);
