@@ -1,7 +1,9 @@
 // A press does what its button or key said when it was aimed, whatever the staff do meanwhile.
 import random
 import test_tabs { BrowserTab, becomes_true, css, wait }
-import ../playing { can_tab_to, middle_of, play_grudge, point_to, sit_down, sit_down_at }
+import ../playing {
+  can_tab_to, middle_of, play_evening, play_grudge, point_to, sit_down, sit_down_at, tap_at,
+}
 
 with test_tabs
 
@@ -128,4 +130,37 @@ test "calling off a click on a ploy also takes Space from any ploy that Tab had 
   call_off_click(tab, "Drop a coin")
   tab.press("space")
   expect tab.count(css("#majesty")) == 1
+}
+
+fn tap_twice(tab: BrowserTab, button: Str, gap: Duration) {
+  spot = middle_of(tab.bounding_box(button))
+  tap_at(tab, spot)
+  wait(gap)
+  tap_at(tab, spot)
+}
+
+test "a slow second tap on Back to my moment leaves the player's own ending up" {
+  set_time_limit(120s)
+  tab = play_evening(3, [(1150, "space")])
+  tab.resize(390, 844)
+  wait(2s)
+  tab.tap("Show me")
+  wait(2s)
+  tap_twice(tab, "Back to my moment", 600ms)
+  expect tab.texts(css("#score")) == ["240"]
+  wait(2s)
+  tab.tap("Replay this one")
+  expect tab.texts(css("#time")) == ["7:00"]
+}
+
+test "a slow second tap on Show me leaves both pictures to be seen" {
+  set_time_limit(120s)
+  tab = play_grudge(2, [(300, "1"), (310, "space")])
+  tab.resize(390, 844)
+  wait(2s)
+  tab.scroll_by(css("main"), 0.0, 5000.0)
+  tap_twice(tab, "Show me", 500ms)
+  expect tab.texts(css("#score")) == ["495"]
+  tab.tap("Back to my moment")
+  expect tab.texts(css("#score")) == ["280"]
 }
