@@ -164,3 +164,50 @@ test "a slow second tap on Show me leaves both pictures to be seen" {
   tab.tap("Back to my moment")
   expect tab.texts(css("#score")) == ["280"]
 }
+
+test "for a second after the picture is switched, no tap or click on any button leaves the ending" {
+  set_time_limit(240s)
+  tab = if each(true, false) {
+    play_grudge(2, [(300, "1"), (310, "space")])
+  } else {
+    play_evening(1, [(160, "space")])
+  }
+
+  tab.resize(390, 1500)
+  goes_back = each(true, false)
+  var pressed = 0
+  loop {
+    // The second is counted from the latest switch.
+    wait(1s)
+    tab.click("Show me")
+    wait(600ms)
+    tab.click(if goes_back { "Back to my moment" } else { "Show me" })
+    button = tab.bounding_boxes(css(".ending button")).get(pressed / 2) else break
+    wait(950ms)
+    if pressed % 2 == 0 {
+      tap_at(tab, middle_of(button))
+    } else {
+      point_to(tab, middle_of(button))
+      tab.pointer_down()
+      tab.pointer_up()
+    }
+
+    // The list of grudges would be one tap from leaving.
+    expect tab.count(css("#picture")) == 1 and tab.count(css("dialog")) == 0
+    pressed += 1
+  }
+
+  expect pressed >= 10
+  wait(1s)
+  tab.click("Replay this one")
+  expect tab.count(css("#picture")) == 0
+}
+
+test "a key needs no aim, so it can leave the ending straight after a switch" {
+  tab = play_evening(1, [(160, "space")])
+  wait(1s)
+  tab.press_in("Show me", "enter")
+  expect can_tab_to(tab, "Replay this one")
+  tab.press("enter")
+  expect tab.texts(css("#time")) == ["7:00"]
+}
