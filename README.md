@@ -57,6 +57,8 @@ it waits a second. There's none if no moment would have scored more, or none wou
 - Only what happened in the evening as you played it is told as fact. A slight, amends or guess from after
   the very tick of your reveal says "would have" on its card, as does the room that somebody would then have
   been safe in. So do the reveal on the plaque and being caught mid-insult, in an earlier chance too.
+- For a second after either button is pressed, "Next grudge", "Another evening", "Replay this one" and
+  "Grudges" are dimmed and take no tap or click, so a second tap can't leave the ending. Keys still work.
 - The clock, the chart, the ruling, the hint and the other buttons stay with your own ending.
 - The chance scores exactly what the chart said, and its cards add up to that. Looking earns nothing.
 

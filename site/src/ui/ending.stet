@@ -38,6 +38,14 @@ pub view Ending(evening: Evening) {
   fn show(at: Tick?) {
     @chance = at.map(tick => hindsight.revealed_at(evening, tick))
     @switches += 1
+    settle()
+  }
+
+  // A switch moves the page, so a second tap may land on a button that leaves the ending.
+  action settle() {
+    restart if running
+
+    await sleep(1s)
   }
 
   // The focus goes to the plaque and not to a button, so a second press of Space can't dismiss the
@@ -60,7 +68,7 @@ pub view Ending(evening: Evening) {
       if evening.grudge is some(grudge) {
         <Outcome grudge={grudge} evening={evening} is_ready={@is_ready}/>
       }
-      <Again occasion={evening.occasion()} is_ready={@is_ready}/>
+      <Again occasion={evening.occasion()} is_ready={@is_ready} is_settling={settle.running}/>
       <Hindsight evening={evening} is_ready={@is_ready} on.show={show(value)}/>
     </div>
     <Column captions={left} shown={@shown} played={evening}/>
@@ -107,7 +115,7 @@ view Plaque(evening: Evening, is_chance: Bool, on.back) {
   </div>
 }
 
-view Again(occasion: Occasion, is_ready: Bool) {
+view Again(occasion: Occasion, is_ready: Bool, is_settling: Bool) {
   var notice = ""
 
   fn copy_link() {
@@ -119,7 +127,7 @@ view Again(occasion: Occasion, is_ready: Bool) {
     }
   }
 
-  <div class="again">
+  <div class="again" class.settling={is_settling}>
     if occasion is :grudge(grudge) {
       match saved.seals.next_unsealed(grudge) {
         some(next) => <button
@@ -140,7 +148,7 @@ view Again(occasion: Occasion, is_ready: Bool) {
       "Another evening"
     </button>
     <button disabled={not is_ready} on.click={game.begin(occasion)}>"Replay this one"</button>
-    <button disabled={not is_ready} on.click={await copy_link()}>"Copy a link to it"</button>
+    <button id="copy" disabled={not is_ready} on.click={await copy_link()}>"Copy a link to it"</button>
     <GrudgesButton is_ready={is_ready}/>
     <p id="copied" role="status">
       if not @notice.is_empty() { {@notice} }

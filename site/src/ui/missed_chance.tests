@@ -92,6 +92,7 @@ test "the chance has the ploys up to then, and a replay from it starts afresh" {
   expect tab.texts(css("#score, #caption-potboy .points")) == ["520", "70"]
   expect tab.texts(css("#caption-landlady small")) == ["the landlady, safe in the loft"]
 
+  wait(1s)
   tab.click("Replay this one")
   expect tab.texts(css("#time")) == ["7:00"]
   expect tab.texts(css(".ploy small")).count(forecast => forecast.contains("would hear")) == 3
@@ -120,6 +121,7 @@ test "a grudge's chance names its seal, but doesn't stamp it, earn it or change 
   expect tab.texts(css("#outcome :is(h3, li)"))
     == ["No seal", "Big Bertha, Nell, Orlando and Dot had guessed."]
 
+  wait(1s)
   for _ in 0..2 {
     tab.click("Grudges")
     expect tab.texts(css("#grudge-5 .seal")) == ["no seal yet"]
@@ -134,6 +136,7 @@ test "the player's own stamp goes while the chance is up, and comes back" {
   expect tab.has_text(css("#summary"), "a gold seal") and tab.count(css(".stamp")) == 0
   tab.click("Back to my moment")
   expect tab.attribute(css(".plaque .stamp"), "aria-label") == "A red wax seal"
+  wait(1s)
   tab.click("Grudges")
   expect tab.texts(css("#grudge-3 .seal")) == ["red seal"]
 }
@@ -147,6 +150,7 @@ test "after closing time, the chance is bright and crowned, and the player's own
 
   tab.click("Back to my moment")
   expect tab.count(css(".revealed, #majesty")) == 0 and tab.texts(css("#score")) == ["0"]
+  wait(1s)
   tab.click("Grudges")
   expect tab.count(css("#best")) == 0 and tab.texts(css("#grudge-2 .seal")) == ["no seal yet"]
 }
@@ -202,7 +206,7 @@ test "a double click on Show me doesn't press the button that the scroll brings 
   tab = play_grudge(2, [(300, "1"), (310, "space")])
   wait(2s)
 
-  // On some of these phones, that's "Another evening". It's Stet that ignores the second press.
+  // On some of these phones, that's "Another evening".
   for height in 760..860 by 20 {
     tab.resize(390, height)
     tab.scroll_by(css("main"), 0.0, 5000.0)

@@ -173,7 +173,7 @@ test "for a second after the picture is switched, no tap or click on any button 
     play_evening(1, [(160, "space")])
   }
 
-  tab.resize(390, 1500)
+  tab.resize(1366, 1400)
   goes_back = each(true, false)
   var pressed = 0
   loop {
