@@ -51,6 +51,11 @@ pub fn gather_a_crowd() -> BrowserTab {
   tab
 }
 
+pub fn show_me(tab: BrowserTab) {
+  wait(1s)
+  tab.click("Show me")
+}
+
 // Presses Tab until the target has the focus, for at most one round of the page.
 pub fn can_tab_to(tab: BrowserTab, target: Str) -> Bool {
   for _ in 0..12 {

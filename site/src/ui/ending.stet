@@ -148,7 +148,9 @@ view Again(occasion: Occasion, is_ready: Bool, is_settling: Bool) {
       "Another evening"
     </button>
     <button disabled={not is_ready} on.click={game.begin(occasion)}>"Replay this one"</button>
-    <button id="copy" disabled={not is_ready} on.click={await copy_link()}>"Copy a link to it"</button>
+    <button id="copy" disabled={not is_ready} on.click={await copy_link()}>
+      "Copy a link to it"
+    </button>
     <GrudgesButton is_ready={is_ready}/>
     <p id="copied" role="status">
       if not @notice.is_empty() { {@notice} }

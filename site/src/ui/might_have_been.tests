@@ -1,13 +1,8 @@
 // Reads a missed chance's words, to see that only what happened is told as fact.
 import test_tabs { BrowserTab, css, wait }
-import ../playing { play_evening, play_grudge }
+import ../playing { play_evening, play_grudge, show_me }
 
 with test_tabs
-
-fn show_me(tab: BrowserTab) {
-  wait(1s)
-  tab.click("Show me")
-}
 
 // Each slight on the cards, with its time, and without its amends or its points.
 fn slights_on_cards(tab: BrowserTab) -> List<Text> {

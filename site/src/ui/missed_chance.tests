@@ -1,13 +1,8 @@
 // Goes to and fro between the player's own ending and the chance that they missed.
 import test_tabs { BoundingBox, BrowserTab, css, wait }
-import ../playing { boxes_of, can_tab_to, encloses, play_evening, play_grudge, press_at }
+import ../playing { boxes_of, can_tab_to, encloses, play_evening, play_grudge, press_at, show_me }
 
 with test_tabs
-
-fn show_me(tab: BrowserTab) {
-  wait(1s)
-  tab.click("Show me")
-}
 
 fn plaque_of(tab: BrowserTab) -> List<Text> { tab.texts(css(".plaque :is(h2, p)")) }
 
