@@ -15,9 +15,9 @@ only been tried in Chromium.
 
 ## How to play
 
-- **Space** throws off the cloak. Only people in the bright hall and gallery see the crown. Each of
-  their slights scores 10 to 30, and each person caught mid-insult adds 25. Space presses another
-  button only if you've gone to it by keyboard.
+- **Space** throws off the cloak, unless you've gone to another button by keyboard. Only people in the
+  bright hall and gallery see the crown. Each of their slights scores 10 to 30, and each person caught
+  mid-insult adds 25.
 - **1, 2 and 3** are ploys: order soup, hum the anthem, drop a coin. Each works once, and brings
   whoever hears of it to look at you, unless they've guessed. But each is also a clue. All three are
   heard in the hall. The soup also carries to the kitchen, the coin to the parlor, and the anthem to
@@ -33,6 +33,7 @@ only been tried in Chromium.
   guesses, stops being rude, and makes amends for one slight after another.
 - **P** pauses. There's a button for everything too. At midnight it's too late, and you score nothing.
   If the device stalls, the clock doesn't make up the lost time.
+- A click counts even if its button's words change while the mouse is down. Slide off to call it off.
 
 The last picture has every witness inside its frame and in front of the walls, and nothing covers the
 King in either ending. People shuffle apart for it, and if more than four are on one side of the hall,
@@ -40,8 +41,9 @@ those nearest the King cross to the other. In a crowd, arms and props can still 
 in the gallery stay behind its rail. Every bubble in it is whole: the frame grows taller if one needs
 the room, and people outside the frame have none.
 
-Afterward a chart shows what every other moment would have scored, with the same ploys. An address
-such as `?evening=3` always gives the same evening. The browser keeps your best score.
+Afterward a chart shows what every other moment would have scored, with the same ploys. Evenings run
+from 1 to 9999, and an address such as `?evening=3` always gives the same one. The browser keeps your
+best score.
 
 ## The chance that you missed
 
@@ -96,21 +98,43 @@ A grudge is a set evening, with a demand that the reveal must meet.
 
 ## On a phone
 
+These sizes are for Liberation Serif at the browser's usual text size. The exceptions are under Known limits.
+
 During an evening, in any window from 320 wide up, the ploys and the cloak's button keep their places and
 sizes unless you scroll, resize or turn it.
 
 During an evening, an upright phone shows the hall and the gallery with their bubbles whole, as a sideways
-one does. The other rooms need a swipe.
+one does, unless it's paused. The other rooms need a swipe.
 
-In any window that's wider than it is tall, from 568 by 320 up, "Ask for a table" is in sight when the
-page opens. During an evening, so are the clock, Pause, the hall and the gallery with their bubbles, the
-ploys with their forecasts, the cloak's button with its stakes, and any demand, and none covers another. The
-bubbles' lettering is at least 8.8 pixels, and those four buttons are at least 44 high.
+In a window that's wider than it is tall, from 568 by 320 up, with no scroll bar that takes up room, "Ask
+for a table" is in sight when the page opens. During an evening, so are the clock, Pause, the hall and the
+gallery with their bubbles, the ploys with their forecasts, the cloak's button with its stakes, and any
+demand, and none covers another. The bubbles' lettering is at least 8.8 pixels, and those four buttons are
+at least 44 high.
 
 Where that doesn't fit with the buttons under the inn, they go in a column beside it. The title goes,
 the news and the cards are below, and the other rooms may need a swipe. A crowd's bubbles grow narrower
 and taller to stay in sight, so with five or more in the hall they can reach over the gallery's rail.
 Turning the phone loses nothing, and scrolls back to the King.
+
+## Known limits
+
+- **High contrast.** With forced colors, every card's clue pips look empty, the clock's bar is invisible,
+  and the chart's key loses three of its marks.
+- **A pause on an upright phone.** "Paused. Carry on" can cover a bubble in the gallery.
+- **Scroll bars.** Where one takes up room, a few short windows, such as 1024 by 510, cut "Ask for a table"
+  in half. At about 1066 wide, "would guess!" can hang out of a ploy's button.
+- **Small phones.** At 320 wide, "would guess!" hangs out of the ploys' buttons. On a short upright phone,
+  such as 375 by 553, the forecasts are below the screen. A phone's edge can cut off a name plate's points,
+  which are on the card too.
+- **Upright tablets** get no close-up, so just above 640 wide the bubbles' lettering is only about 7 pixels.
+- **Fonts.** The page brings none of its own. With a wide one, such as DejaVu Serif, or with larger text,
+  words can hang out of the buttons or be covered by them, and a best score from another tab can move them.
+  Larger text can also put "Ask for a table" below the window.
+- **Keyboards.** Keys go by what they type. On a French one, 1, 2 and 3 need Shift, and on a Russian one P
+  doesn't pause.
+- **Addresses.** An evening outside 1 to 9999 gives a random one, without a word. The address doesn't follow
+  "Next grudge" or the list, so a reload opens whatever it named before.
 
 ## Where the brief was silent
 
@@ -126,13 +150,13 @@ Turning the phone loses nothing, and scrolls back to the King.
 - A replay counts for the best score, even after the chart has shown the best moment.
 - A rumor may go without a bubble. Each person has one, and a jeer, an apology or a gasp comes before
   a whisper, so about one rumor in ten has no "Psst!" as it's told. The cards still count it.
-- A reload loses the evening or its tableau, and keeps the best score and the seals. It opens whatever
-  the address names, which choosing from the list doesn't change.
+- A reload loses the evening or its tableau, and keeps the best score and the seals.
 - A grudge's terms give midnight as 12:00, since the list can be open over a grudge that closes early.
 - A hint names each minute of its stretch, as in "9:46, 9:47 or 9:48", and means that ploy alone. It's
   offered whenever this ending is short of gold, even if an earlier one earned it.
 - If the grudge just played is the only one without a seal, "Next grudge" opens it again.
 - "Another evening" is always an ordinary one, even after a grudge.
+- A slight that happened is still struck out in a chance where amends would have been made for it.
 - "Show me" stays while the chance is up, and pressing it again brings the picture back into sight. Either
   button puts the focus on the plaque, and "Back to my moment" doesn't wait a second.
 
@@ -157,6 +181,9 @@ These hold for every evening, whatever the player does.
 - **The captions list only what happened.** Everyone starts with a clean record. A slight, or the amends
   for it, goes on the record only as they begin it, in that slight's own room. Amends come after the slight.
   Each person has one caption, which lists that record, and puts a guess down only to clues that they learned.
+  Whichever picture is up, a slight, amends or guess counts as fact only if it's on the record of the evening
+  that you played, so nothing after your reveal does. In your own ending, they all do. That they all do in a
+  chance, up to your reveal, and that the words say which is which, are only tested.
 - **A forecast is given exactly when its ploy can be tried,** and counts nobody who has guessed already.
   Everyone who "would guess" is among those who "would hear". That those are the people who really would
   hear and guess is only tested.
@@ -201,9 +228,14 @@ No rule is left to a check at run time.
   a diary of generated evenings.
 - **What the page shows.** Page tests compare every caption, the score, the stakes, the cards' points,
   the ploys' forecasts and the saved best with an onlooker's notes. They do so for generated short
-  evenings, and for seven chosen ones that between them show every slight and every clue. The chart,
-  the name plates and the speech bubbles are read back for one or two evenings only, and evening 3's
+  evenings, and for seven chosen ones that between them show every slight and every clue. Each goes on to
+  its missed chance, where the cards and the plaque must say "would have" of just what didn't happen. The
+  chart, the name plates and the speech bubbles are read back for one or two evenings only, and evening 3's
   sums were also done by hand.
+- **Presses.** Slow clicks are tried on the four buttons in eight random playings, and clicks that are called
+  off on every button of an evening. Every button of two endings is tapped and clicked just after a switch.
+- **That the four buttons hold still.** They're measured at every tick of one evening on two narrow phones,
+  at eight moments of four playings in twelve windows each, and on a page that has been scrolled.
 - **That a forecast is exact.** For generated evenings and moments, the people in it are compared with
   those whom the ploy then reaches. The three buttons are read back through two whole evenings.
 - **That things do happen:** the staff move and commit slights, each accident happens once, clues get
@@ -221,7 +253,7 @@ No rule is left to a check at run time.
 - **The last picture.** Where people stand, and that every bubble is inside the frame, is checked at
   every moment of generated evenings. The drawings themselves are measured in Chromium, for 19 endings.
 - **The sideways layout.** It's measured in Chromium on both sides of each size at which the layout
-  changes. Those sizes were found with Liberation Serif, and another font may want a few pixels more.
+  changes. Those sizes were found with Liberation Serif, and with no scroll bar.
   A grudge is measured at the same sizes with the longest demand, and on five upright phones.
   That bubbles stay in sight and apart, either way up, is checked at every moment of generated evenings.
   On upright phones they're measured for two crowds.
@@ -242,7 +274,8 @@ two tabs, the best score that a player can edit, the pace that's timed by hand, 
 In site/src:
 
 - rules/ is the game, with its claims, and has no vars or views. Start at evening.stet. The
-  grudges' terms are in grudges.stet, and their demands in seals.stet.
+  grudges' terms are in grudges.stet, and their demands in seals.stet. facts.stet says which parts of a
+  caption really happened.
 - words/ has what everyone says, art/ draws the inn, and ui/ has the controls and the ending.
   ui/screen.stet says which windows get the sideways layout, and which show only part of the inn.
 - game.stet and saved.stet hold the page's state. app.stet puts the page together, and has the claims
