@@ -128,6 +128,10 @@ Turning the phone loses nothing, and scrolls back to the King.
   such as 375 by 553, the forecasts are below the screen. A phone's edge can cut off a name plate's points,
   which are on the card too.
 - **Upright tablets** get no close-up, so just above 640 wide the bubbles' lettering is only about 7 pixels.
+- **The swipe that isn't needed.** In an upright window from 641 to 768 wide, the welcome says to swipe the
+  inn, though all of it is in sight.
+- **Closing a dialog.** A slow second tap on the button that closes a dialog presses whatever is beneath it,
+  which can be a ploy.
 - **Fonts.** The page brings none of its own. With a wide one, such as DejaVu Serif, or with larger text,
   words can hang out of the buttons or be covered by them, and a best score from another tab can move them.
   Larger text can also put "Ask for a table" below the window.
