@@ -1,5 +1,5 @@
 import test_tabs { BrowserTab, becomes_true, css, open_tab, wait }
-import ./playing { can_tab_to, gather_a_crowd, sit_down }
+import ./playing { can_tab_to, gather_a_crowd, press_at, sit_down }
 import ./rules/evening { Evening }
 import ./rules/helpers { run_to }
 import ./rules/inn
@@ -121,6 +121,21 @@ test "Space presses a button that the keyboard has moved to, and doesn't end the
   tab.press("p")
   tab.press_in("Paused. Carry on", "space")
   expect tab.is_visible("Pause")
+}
+
+test "Space switches the sound and opens the rules once Tab has gone there, and the cloak stays on" {
+  tab = sit_down(3)
+  press_at(tab, [(20, "tab")])
+  expect tab.texts(css(".ticker")) == ["You sit. You wait. Nobody brings a menu."]
+  expect can_tab_to(tab, "Turn sound on")
+  tab.press("space")
+  expect tab.is_visible("Turn sound off") and can_tab_to(tab, "How to play")
+  tab.press("space")
+  expect tab.is_visible("Very well")
+  tab.press("escape")
+  wait(2s)
+  expect not tab.is_visible("Very well") and tab.is_visible("Paused. Carry on")
+  expect tab.texts(css("#time")) == ["7:05"] and tab.count(css("#stranger")) == 1
 }
 
 test "the page survives random use" {

@@ -1,5 +1,5 @@
 import test_tabs { css, wait }
-import ../playing { gather_a_crowd, play_grudge }
+import ../playing { gather_a_crowd, play_evening, play_grudge, show_me }
 import ../rules/helpers { run_to }
 
 with test_tabs
@@ -95,4 +95,16 @@ test "only a reveal that earned its seal is told that nothing was better" {
     ..best,
     points: 720,
   }) == "No moment that earns a seal would have scored more."
+}
+
+test "a ploy in the very tick of the reveal scores nothing, but is part of the later chance" {
+  set_time_limit(120s)
+  has_hummed = each(true, false)
+  tab = play_evening(3, if has_hummed { [(640, "2"), (640, "space")] } else { [(640, "space")] })
+  chance = if has_hummed { 520 } else { 545 }
+  expect tab.texts(css("#score")) == ["70"]
+  expect tab.texts(css("figcaption"))
+    == ["Had you waited until 10:04, you'd have scored {chance} points."]
+  show_me(tab)
+  expect tab.texts(css("#score")) == ["{chance}"]
 }

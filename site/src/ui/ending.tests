@@ -1,5 +1,5 @@
 import test_tabs { BrowserTab, css, wait }
-import ../playing { gather_a_crowd, sit_down }
+import ../playing { gather_a_crowd, play_evening, sit_down }
 
 with test_tabs
 
@@ -25,6 +25,18 @@ test "the tableau captions each person, and only witnesses score" {
   expect tab.count(css(".absent li")) == 5 and tab.count(css(".absent b")) == 0
   expect tab.count(css("#majesty")) == 1 and tab.count(css("#stranger")) == 0
   expect tab.count(css(".frame .recoiling")) == 6 and tab.count(css(".plate")) == 6
+}
+
+test "the King's epithet changes at 150 points, and again at 300" {
+  set_time_limit(120s)
+  (number, ends_at, epithet, score) = each(
+    (1, 170, "the Faintly Peeved", "145"),
+    (1, 460, "the Rather Put Out", "150"),
+    (3, 780, "the Rather Put Out", "295"),
+    (3, 825, "the Not Amused", "300"),
+  )
+  tab = play_evening(number, [(ends_at, "space")])
+  expect tab.texts(css(".plaque h2, #score")) == ["Osric {epithet}", score]
 }
 
 test "amends are struck out and score nothing, and a guess shows its evidence" {

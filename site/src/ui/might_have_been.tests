@@ -78,3 +78,40 @@ test "an earlier chance's slights are all fact, but its reveal and its catches a
     expect tab.texts(css("#caption-{name} .caught")) == ["Would have been caught mid-insult! 25"]
   }
 }
+
+test "a guess is fact from its very tick, though the clock shows the same minute just before" {
+  set_time_limit(120s)
+  (ends_at, guessed) = each((620, "Would have guessed at 9:35,"), (621, "Guessed at 9:35,"))
+  tab = play_evening(1, [(ends_at, "space")])
+  show_me(tab)
+  expect tab.texts(css("#time, #score")) == ["9:35", "415"]
+  expect tab.texts(css("#caption-landlady .guess"))[0].starts_with(guessed)
+}
+
+test "amends are fact from their very tick, and later ones aren't" {
+  set_time_limit(120s)
+  (ends_at, made) = each((720, "would have made"), (721, "made"))
+  tab = play_evening(1, [(ends_at, "space")])
+  show_me(tab)
+  expect tab.texts(css("#caption-landlady li")) == [
+    "7:39 Referred to the King as “it” would have made amends at 10:17",
+    "8:32 Gave the King's bed to a poodle {made} amends at 10:00",
+    "9:32 Offered the King half a pigsty would have made amends at 10:54",
+  ]
+}
+
+test "a chance in the same minute supposes only its reveal and its catch, even one that was made" {
+  set_time_limit(120s)
+  tab = play_evening(14, [(958, "space")])
+  expect tab.texts(css("#time, #score")) == ["10:59", "375"]
+  expect tab.texts(css("#caption-innkeeper .caught")) == ["Caught mid-insult! 25"]
+  expect tab.texts(css("figcaption")) == ["Your best chance was a moment earlier, for 465 points."]
+  show_me(tab)
+  expect tab.texts(css("#summary"))
+    == ["At 10:59 the cloak would have come off before 5 of the 7 staff, 1 of them mid-insult."]
+  expect tab.texts(css("#caption-barmaid .points")) == ["90"]
+  expect tab.texts(css(".absent small")).sorted()
+    == ["the landlady, safe in the bedchamber", "the minstrel, safe in the bedchamber"]
+  expect tab.texts(css("article :is(small, li, p)")).count(words => is_supposed(words)) == 1
+  expect tab.texts(css("#caption-innkeeper .caught")) == ["Would have been caught mid-insult! 25"]
+}

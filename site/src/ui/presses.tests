@@ -203,6 +203,26 @@ test "for a second after the picture is switched, no tap or click on any button 
   expect tab.count(css("#picture")) == 0
 }
 
+test "every button waits as an ending opens, but the link and the hint don't wait after a switch" {
+  set_time_limit(120s)
+  tab = play_grudge(2, [(300, "1"), (310, "space")])
+  tab.resize(1366, 1400)
+  wait(500ms)
+  expect tab.count(css(".ending button")) == 7 and tab.count(css(".ending button:disabled")) == 7
+  wait(2s)
+  tab.click("Show me")
+  wait(600ms)
+  tab.click("Copy a link to it")
+  expect tab.texts(css("#score, #copied"))
+    == ["495", "Copied. Whoever opens it gets this same grudge."]
+  tab.click("Show me")
+  wait(600ms)
+  tab.click("Show a hint")
+  expect tab.has_text(css("#hint"), "Try the soup") and tab.texts(css("#score")) == ["495"]
+  tab.click("Hide the hint")
+  expect not tab.has_text(css("#outcome"), "Try the soup") and tab.texts(css("#score")) == ["495"]
+}
+
 test "a key needs no aim, so it can leave the ending straight after a switch" {
   tab = play_evening(1, [(160, "space")])
   wait(1s)

@@ -1,5 +1,5 @@
 import test_tabs { BoundingBox, BrowserTab, css, open_blank_tab, open_tab, wait }
-import ../playing { boxes_of, encloses, play_grudge, press_at, sit_down }
+import ../playing { boxes_of, encloses, play_evening, play_grudge, press_at, sit_down }
 
 with test_tabs
 
@@ -259,4 +259,27 @@ test "an upright phone shows four jeers in the hall whole, without a swipe" {
   wait(1s)
   expect tab.has_text(css("#stage"), "died?")
   expect_bubbles_whole(tab, ".bubble.rude", 4)
+}
+
+test "the cloak's button has its crown from 360 wide, and room for a second line up to 1090" {
+  set_time_limit(480s)
+  tab = play_evening(3, [(720, "p")])
+  for (width, has_crown) in [(360, true), (359, false)] {
+    tab.resize(width, 700)
+    expect tab.is_visible(css(".reveal > svg")) == has_crown
+  }
+
+  for (width, height) in [(1090, 93.0), (1091, 74.0)] {
+    tab.resize(width, 700)
+    expect tab.bounding_box(css(".reveal")).height.round() == height
+  }
+}
+
+test "a short window's welcome says to swipe the inn up to 1063 wide" {
+  set_time_limit(120s)
+  tab = open_tab("/?evening=3")
+  for (width, is_said) in [(1063, true), (1064, false)] {
+    tab.resize(width, 400)
+    expect tab.is_visible("Swipe the inn to look into its other rooms.") == is_said
+  }
 }
