@@ -4,7 +4,7 @@ import ./evening { Evening }
 import ./grudges { Occasion }
 
 // The second half of a double click on the way in mustn't end the evening, or waste a ploy.
-const settling_time = 4
+const seating_time = 4
 
 pub type Sitting {
   pub readonly evening: Evening,
@@ -91,7 +91,7 @@ pub fn Sitting.new(occasion: Occasion) -> Sitting {
 
 pub fn Sitting.is_under_way(self) -> Bool { @has_begun and not @evening.is_over() }
 
-pub fn Sitting.is_seated(self) -> Bool { @is_under_way() and @evening.now >= settling_time }
+pub fn Sitting.is_seated(self) -> Bool { @is_under_way() and @evening.now >= seating_time }
 
 // Goes to the welcome for another evening, and waits there.
 pub fn Sitting.choose(edit self, occasion: Occasion) {

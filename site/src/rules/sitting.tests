@@ -11,7 +11,7 @@ fn begun(number: EveningNumber) -> Sitting {
   sitting
 }
 
-test "no move counts until the player has sat down and settled" {
+test "no move counts until the player has asked for a table and is seated" {
   var sitting = after(Sitting(:ordinary(3)), 10)
   sitting.set_paused(true)
   expect sitting.evening.now == 0 and not sitting.is_paused

@@ -3,6 +3,7 @@ import ../rules/clock { Tick, time_of_day }
 import ../rules/evening { Evening }
 import ../rules/hindsight { Chance }
 import ../rules/tableau
+import ./guards
 
 // The evening takes up this width, however long it is, and its highest score this height.
 const width = 1200
@@ -14,7 +15,7 @@ fn Scale.x_of(self, at: Int) -> Int { at * width / @closes_at }
 
 fn Scale.y_of(self, points: Int) -> Int { height - points * height / @top }
 
-pub view Hindsight(evening: Evening, is_ready: Bool, on.show: Tick) {
+pub view Hindsight(evening: Evening, on.show: Tick) {
   // This plays the whole evening, so it mustn't be done again when the button wakes up.
   live chances = hindsight.chances(evening)
 
@@ -31,7 +32,7 @@ pub view Hindsight(evening: Evening, is_ready: Bool, on.show: Tick) {
       }
     </figcaption>
     if best is some(chance) and hindsight.was_missed(chance, evening) {
-      <button disabled={not is_ready} on.click={on.show(chance.at)}>"Show me"</button>
+      <button disabled={guards.disables_buttons} on.click={on.show(chance.at)}>"Show me"</button>
     }
     <svg
       viewBox="-36 -16 {width + 72} {height + 50}"

@@ -79,9 +79,7 @@ h2 { margin: 0; font-size: 1.6rem; font-style: italic; line-height: 1.15; }
 
 .again { display: flex; flex-wrap: wrap; gap: 0.5rem; }
 .again > :global(button) { flex: 1 1 auto; height: 2.6rem; font-size: 1.05rem; }
-
-/* These aren't disabled, since a key needs no aim, and Tab should find them where it always does. */
-.settling > :global(button:not(#copy)) { pointer-events: none; opacity: 0.5; }
+.dimmed { pointer-events: none; opacity: 0.5; }
 
 #settled { width: 100%; margin: 0; color: var(--gold); font-size: 1.2rem; font-weight: 700; text-align: center; }
 #copied { width: 100%; margin: 0; color: var(--faded); text-align: center; overflow-wrap: anywhere; }

@@ -18,17 +18,10 @@ import ./chart { Hindsight }
 import ./columns { in_two_columns }
 import ./copying { Copier }
 import ./grudge_list { GrudgesButton }
+import ./guards
 import ./outcome { Outcome }
 
 pub view Ending(evening: Evening) {
-  // The buttons may appear under a finger that's still tapping the one that threw off the cloak.
-  var is_ready = false
-
-  task get_ready {
-    await sleep(1s)
-    @is_ready = true
-  }
-
   // The picture, the plaque and the cards show this in place of the player's own moment.
   var chance: Evening? = none
   var switches = 0
@@ -38,14 +31,7 @@ pub view Ending(evening: Evening) {
   fn show(at: Tick?) {
     @chance = at.map(tick => hindsight.revealed_at(evening, tick))
     @switches += 1
-    settle()
-  }
-
-  // A switch moves the page, so a second tap may land on a button that leaves the ending.
-  action settle() {
-    restart if running
-
-    await sleep(1s)
+    guards.guard_the_switch()
   }
 
   // The focus goes to the plaque and not to a button, so a second press of Space can't dismiss the
@@ -66,10 +52,10 @@ pub view Ending(evening: Evening) {
       <Picture key={@switches} evening={@shown}/>
       <Plaque evening={@shown} is_chance={@chance is not none} on.back={show(none)}/>
       if evening.grudge is some(grudge) {
-        <Outcome grudge={grudge} evening={evening} is_ready={@is_ready}/>
+        <Outcome grudge={grudge} evening={evening}/>
       }
-      <Again occasion={evening.occasion()} is_ready={@is_ready} is_settling={settle.running}/>
-      <Hindsight evening={evening} is_ready={@is_ready} on.show={show(value)}/>
+      <Again occasion={evening.occasion()}/>
+      <Hindsight evening={evening} on.show={show(value)}/>
     </div>
     <Column captions={left} shown={@shown} played={evening}/>
     <Column captions={right} shown={@shown} played={evening}/>
@@ -115,7 +101,7 @@ view Plaque(evening: Evening, is_chance: Bool, on.back) {
   </div>
 }
 
-view Again(occasion: Occasion, is_ready: Bool, is_settling: Bool) {
+view Again(occasion: Occasion) {
   var notice = ""
 
   fn copy_link() {
@@ -127,12 +113,13 @@ view Again(occasion: Occasion, is_ready: Bool, is_settling: Bool) {
     }
   }
 
-  <div class="again" class.settling={is_settling}>
+  <div class="again">
     if occasion is :grudge(grudge) {
       match saved.seals.next_unsealed(grudge) {
         some(next) => <button
           class="primary"
-          disabled={not is_ready}
+          class.dimmed={guards.dims_ways_out}
+          disabled={guards.disables_buttons}
           on.click={game.choose(:grudge(next))}
         >
           "Next grudge"
@@ -142,16 +129,23 @@ view Again(occasion: Occasion, is_ready: Bool, is_settling: Bool) {
     }
     <button
       class.primary={occasion is :ordinary(_)}
-      disabled={not is_ready}
+      class.dimmed={guards.dims_ways_out}
+      disabled={guards.disables_buttons}
       on.click={game.begin_another()}
     >
       "Another evening"
     </button>
-    <button disabled={not is_ready} on.click={game.begin(occasion)}>"Replay this one"</button>
-    <button id="copy" disabled={not is_ready} on.click={await copy_link()}>
+    <button
+      class.dimmed={guards.dims_ways_out}
+      disabled={guards.disables_buttons}
+      on.click={game.begin(occasion)}
+    >
+      "Replay this one"
+    </button>
+    <button disabled={guards.disables_buttons} on.click={await copy_link()}>
       "Copy a link to it"
     </button>
-    <GrudgesButton is_ready={is_ready}/>
+    <GrudgesButton class.dimmed={guards.dims_ways_out} disabled={guards.disables_buttons}/>
     <p id="copied" role="status">
       if not @notice.is_empty() { {@notice} }
     </p>

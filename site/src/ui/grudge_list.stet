@@ -14,7 +14,7 @@ pub view Terms(grudge: Grudge) {
   </span>
 }
 
-pub view GrudgesButton(is_ready: Bool = true) {
+pub view GrudgesButton(...button) {
   var is_open = false
 
   fn choose(occasion: Occasion) {
@@ -23,7 +23,7 @@ pub view GrudgesButton(is_ready: Bool = true) {
     Window.focus("ask")
   }
 
-  <button class="grudges" disabled={not is_ready} on.click={@is_open = true}>"Grudges"</button>
+  <button class="grudges" on.click={@is_open = true} ...>"Grudges"</button>
   if @is_open {
     <dialog.Dialog aria-label="The King's grudges" class="grudge-list" on.close={@is_open = false}>
       <h2>"The King's grudges"</h2>

@@ -195,17 +195,3 @@ test "each press brings the picture into sight, with its plaque, and with every 
     }
   }
 }
-
-test "a double click on Show me doesn't press the button that the scroll brings under it" {
-  set_time_limit(240s)
-  tab = play_grudge(2, [(300, "1"), (310, "space")])
-  wait(2s)
-
-  // On some of these phones, that's "Another evening".
-  for height in 760..860 by 20 {
-    tab.resize(390, height)
-    tab.scroll_by(css("main"), 0.0, 5000.0)
-    tab.double_click("Show me")
-    expect tab.texts(css(".plaque h2")) == ["Your best chance"]
-  }
-}

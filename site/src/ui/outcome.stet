@@ -5,8 +5,9 @@ import ../rules/seals { Seal }
 import ../rules/tableau
 import ../words/terms
 import ./grudge_list { Terms }
+import ./guards
 
-pub view Outcome(grudge: Grudge, evening: Evening, is_ready: Bool) {
+pub view Outcome(grudge: Grudge, evening: Evening) {
   seal = seals.seal_of(evening)
 
   <section id="outcome" aria-label="The grudge">
@@ -19,7 +20,7 @@ pub view Outcome(grudge: Grudge, evening: Evening, is_ready: Bool) {
       </ul>
     }
     <Terms grudge={grudge}/>
-    if seal != some(:gold) { <Hint grudge={grudge} is_ready={is_ready}/> }
+    if seal != some(:gold) { <Hint grudge={grudge}/> }
   </section>
 }
 
@@ -31,13 +32,13 @@ fn ruling(seal: Seal?, short_of_gold: Int) -> Text {
   }
 }
 
-view Hint(grudge: Grudge, is_ready: Bool) {
+view Hint(grudge: Grudge) {
   var is_shown = false
 
   <div class="hint">
     <button
       class="small"
-      disabled={not is_ready}
+      disabled={guards.disables_buttons}
       aria-expanded={@is_shown}
       on.click={@is_shown = not @is_shown}
     >
