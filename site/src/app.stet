@@ -9,6 +9,7 @@ import ./rules/memory { Saved }
 import ./rules/sitting { Sitting }
 import ./saved
 import ./sound { Accompaniment }
+import ./ui/again
 import ./ui/controls { Controls, Ploy }
 import ./ui/copying { BrowserCopier, Copier }
 import ./ui/ending { Ending }
@@ -29,8 +30,8 @@ claim never uses Sitting.tick except [game.keep_time]
 claim never uses Sitting.try_ploy except [obey, controls.PloyButton]
 claim never uses Sitting.throw_off_cloak except [obey, controls.RevealButton]
 claim never uses obey except [Page]
-claim never uses Sitting.begin except [Welcome, ending.Again]
-claim never uses Sitting.choose except [grudge_list.GrudgesButton, ending.Again]
+claim never uses Sitting.begin except [Welcome, again.Again]
+claim never uses Sitting.choose except [grudge_list.GrudgesButton, again.Again]
 
 // Only three functions write to storage, and none starts what's saved afresh.
 claim never uses Storage.set except [saved.record_score, saved.record_seal, saved.toggle_sound]
@@ -90,7 +91,7 @@ view Page() {
         @shows_help = true
       }
     />
-    if game.evening.is_over() { <Ending evening={game.evening}/> } else { <Inn/> }
+    if game.evening.is_over() { <Ending played={game.evening}/> } else { <Inn/> }
     <Accompaniment/>
     if @shows_help { <Help on.close={@shows_help = false}/> }
   </main>

@@ -15,23 +15,23 @@ fn Scale.x_of(self, at: Int) -> Int { at * width / @closes_at }
 
 fn Scale.y_of(self, points: Int) -> Int { height - points * height / @top }
 
-pub view Hindsight(evening: Evening, on.show: Tick) {
+pub view Hindsight(played: Evening, on.show: Tick) {
   // This plays the whole evening, so it mustn't be done again when the button wakes up.
-  live chances = hindsight.chances(evening)
+  live chances = hindsight.chances(played)
 
-  best = hindsight.best_of(@chances, evening.grudge is not none)
+  best = hindsight.best_of(@chances, played.grudge is not none)
   stretches = hindsight.sealed_stretches(@chances)
-  closes_at = evening.closes_at()
+  closes_at = played.closes_at()
   scale = Scale { closes_at, top: max(@chances.map(chance => chance.points).max() else 0, 1) }
 
   <figure>
     <figcaption>
       match best {
-        some(chance) => "{lesson(evening, chance)}"
+        some(chance) => "{lesson(played, chance)}"
         none => "With the same ploys, no moment would have earned a seal."
       }
     </figcaption>
-    if best is some(chance) and hindsight.was_missed(chance, evening) {
+    if best is some(chance) and hindsight.was_missed(chance, played) {
       <button disabled={guards.disables_buttons} on.click={on.show(chance.at)}>"Show me"</button>
     }
     <svg
@@ -41,10 +41,10 @@ pub view Hindsight(evening: Evening, on.show: Tick) {
     >
       <polygon
         class="past"
-        points={outline(@chances[..min(evening.now + 1, @chances.size)], scale)}
+        points={outline(@chances[..min(played.now + 1, @chances.size)], scale)}
       />
-      if evening.is_revealed {
-        <polygon class="future" points={outline(@chances[evening.now..], scale)}/>
+      if played.is_revealed {
+        <polygon class="future" points={outline(@chances[played.now..], scale)}/>
       }
       for (first, last) in stretches key first {
         (left, right) = (scale.x_of(first), scale.x_of(last))
@@ -56,18 +56,18 @@ pub view Hindsight(evening: Evening, on.show: Tick) {
       if best is some(chance) {
         <circle class="best" cx={scale.x_of(chance.at)} cy={scale.y_of(chance.points)} r="12"/>
       }
-      if evening.is_revealed {
+      if played.is_revealed {
         <circle
           class="chosen"
-          cx={scale.x_of(evening.now)}
-          cy={scale.y_of(tableau.score(evening))}
+          cx={scale.x_of(played.now)}
+          cy={scale.y_of(tableau.score(played))}
           r="8"
         />
       }
     </svg>
     <ul class="key">
       <li class="past">"what the crown was worth"</li>
-      if evening.is_revealed {
+      if played.is_revealed {
         <li class="future">"had you waited"</li>
         <li class="chosen">"your moment"</li>
       }
@@ -90,18 +90,18 @@ fn outline(chances: [Chance], scale: Scale) -> Text {
   "{scale.x_of(first.at)},{height} {line} {scale.x_of(last.at)},{height}"
 }
 
-fn lesson(evening: Evening, best: Chance) -> Text {
+fn lesson(played: Evening, best: Chance) -> Text {
   time = time_of_day(best.at)
-  is_same_minute = time == time_of_day(evening.now)
+  is_same_minute = time == time_of_day(played.now)
   prize = if best.seal is some(seal) {
     "{best.points} points and a {seal.name} seal"
   } else {
     "{best.points} points"
   }
 
-  if not hindsight.was_missed(best, evening) {
+  if not hindsight.was_missed(best, played) {
     "No moment {if best.seal is none { "of this evening" } else { "that earns a seal" }} would have scored more."
-  } else if best.at < evening.now {
+  } else if best.at < played.now {
     moment = if is_same_minute { "a moment earlier" } else { "at {time}" }
     "Your best chance was {moment}, for {prize}."
   } else {

@@ -4,12 +4,12 @@ import ../rules/evening { Evening }
 import ../rules/tableau { Caption }
 
 // Witnesses come first, in the order that they stand in, and the rest even up the columns.
-pub fn in_two_columns(evening: Evening) -> (List<Caption>, List<Caption>) {
+pub fn in_two_columns(shown: Evening) -> (List<Caption>, List<Caption>) {
   // Nobody's caption is left out, or shown twice.
-  claim is_permutation(result.0 + result.1, tableau.captions(evening))
+  claim is_permutation(result.0 + result.1, tableau.captions(shown))
 
-  captions = tableau.captions(evening)
-    .sorted_by(caption => layout.point_of(evening.staff[Int(caption.who)].place).x)
+  captions = tableau.captions(shown)
+    .sorted_by(caption => layout.point_of(shown.staff[Int(caption.who)].place).x)
   witnesses = captions.filter(caption => caption.saw_crown)
   absent = captions.filter(caption => not caption.saw_crown)
   (half, rest) = (witnesses.size.ceil_div(2), absent.size / 2)

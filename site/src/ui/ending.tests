@@ -86,20 +86,6 @@ test "at midnight it's too late to score, and the rumors are still credited" {
     == ["Guessed at 10:40, from the portrait, the anthem, the royal “we” (told by Orlando)."]
 }
 
-test "a replay starts the same evening afresh" {
-  set_time_limit(120s)
-  tab = gather_a_crowd()
-  tab.press("space")
-  wait(1s)
-  tab.click("Replay this one")
-  expect tab.texts(css(".ledger .worth")) == ["0", "0", "0", "0", "0", "0", "0"]
-  wait(64.05s)
-  tab.press("2")
-  wait(8s)
-  tab.press("space")
-  expect tab.texts(css("#score")) == ["485"]
-}
-
 test "a stray press on the way in doesn't end the evening, but one while paused does" {
   tab = sit_down(3)
   tab.press("space")
@@ -108,26 +94,6 @@ test "a stray press on the way in doesn't end the evening, but one while paused 
   expect tab.count(css("#score")) == 0
   tab.press("space")
   expect tab.count(css("#score")) == 1
-}
-
-test "the copied link opens the evening that was just played" {
-  tab = sit_down(3)
-  wait(1s)
-  tab.press("space")
-  wait(1s)
-  tab.click("Another evening")
-  wait(30.05s)
-  cards = tab.texts(css(".ledger li"))
-  tab.press("space")
-  wait(1s)
-  tab.click("Copy a link to it")
-  expect tab.is_visible("Copied. Whoever opens it gets this same evening.")
-  (_, number) = (tab.copied() else "").cut_text("/?evening=")
-  expect number != "3"
-
-  friend = sit_down((number else "").to_int() else panic("the link has no number"))
-  wait(30.05s)
-  expect friend.texts(css(".ledger li")) == cards
 }
 
 fn is_in_window(tab: BrowserTab, selector: Str, height: Int) -> Bool {
@@ -156,20 +122,4 @@ test "a reveal shows the whole picture and the score, in any window, however it 
   wait(2s)
   expect is_in_window(tab, ".frame", height) and is_in_window(tab, "#score", height)
   expect not tab.overflows_horizontally(css("html"))
-}
-
-type Refusing {}
-
-Refusing is Copier {
-  fn copy_text(self, _text: Str) -> Copier.copy_text { :refused }
-}
-
-test "a browser that won't copy shows the whole link" with Copier = Refusing {} {
-  tab = sit_down(3)
-  wait(1s)
-  tab.press("space")
-  wait(1s)
-  tab.click("Copy a link to it")
-  expect tab.has_text(css("#copied"), "wouldn't copy")
-    and tab.has_text(css("#copied"), "/?evening=3")
 }

@@ -7,15 +7,15 @@ import ../words/terms
 import ./grudge_list { Terms }
 import ./guards
 
-pub view Outcome(grudge: Grudge, evening: Evening) {
-  seal = seals.seal_of(evening)
+pub view Outcome(grudge: Grudge, played: Evening) {
+  seal = seals.seal_of(played)
 
   <section id="outcome" aria-label="The grudge">
-    <h3>{ruling(seal, grudge.gold - tableau.score(evening))}</h3>
+    <h3>{ruling(seal, grudge.gold - tableau.score(played))}</h3>
     if seal is none {
       <ul>
-        for i, shortfall in seals.shortfalls(grudge, evening) key i {
-          <li>{terms.complaint(shortfall, evening)}</li>
+        for i, shortfall in seals.shortfalls(grudge, played) key i {
+          <li>{terms.complaint(shortfall, played)}</li>
         }
       </ul>
     }

@@ -1,0 +1,32 @@
+// The plaque under the picture, with the verdict and the score of the moment that's shown.
+import ../art/stamp { Stamp }
+import ../game
+import ../rules/evening { Evening }
+import ../rules/seals
+import ../rules/tableau
+import ../words/verdict
+
+pub view Plaque(shown: Evening, is_chance: Bool, on.back) {
+  <div id="plaque" class="plaque" tabindex="-1" autofocus on.keydown.space.prevent={}>
+    <div>
+      if is_chance {
+        <h2>"Your best chance"</h2>
+        <p id="summary">{verdict.summary_of_chance(shown)}</p>
+      } else {
+        <h2>{verdict.headline(shown)}</h2>
+        <p id="summary">{verdict.summary(shown)}</p>
+      }
+    </div>
+    if not is_chance and seals.seal_of(shown) is some(seal) { <Stamp seal={seal}/> }
+    <p class="total">
+      <strong id="score">"{tableau.score(shown)}"</strong> <span id="standing">
+        if game.is_new_best and not is_chance { "your best yet!" } else { "points" }
+      </span>
+    </p>
+    if is_chance {
+      <button on.keydown.space={event.stop_propagation()} on.click={on.back()}>
+        "Back to my moment"
+      </button>
+    }
+  </div>
+}
