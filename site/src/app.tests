@@ -1,5 +1,5 @@
-import test_tabs { BrowserTab, becomes_true, css, open_tab, wait }
-import ./playing { can_tab_to, gather_a_crowd, press_at, sit_down }
+import test_tabs { becomes_true, css, open_tab, wait }
+import ./playing { can_tab_to, gather_a_crowd, sit_down, sit_until, wait_for_tick, wait_ticks }
 import ./rules/evening { Evening }
 import ./rules/helpers { run_to }
 import ./rules/inn
@@ -8,8 +8,7 @@ with test_tabs
 
 test "everyone is drawn where the rules have them" {
   set_time_limit(120s)
-  tab = sit_down(1)
-  wait(20.05s)
+  tab = sit_until(1, 200)
   var evening = Evening(1)
   run_to(edit evening, 200)
   for servant in evening.staff {
@@ -26,19 +25,18 @@ test "the clock waits for the player to sit down" {
   tab.press("1")
   expect tab.texts(css("#time")) == ["7:00"]
   tab.click("Ask for a table")
-  wait(26.05s)
+  wait_for_tick(260)
   expect tab.texts(css("#time")) == ["8:05"]
   expect not tab.is_disabled("Order soup")
 }
 
 test "a ploy is spoken aloud, works once, and rests the other two" {
-  tab = sit_down(1)
-  wait(1.05s)
+  tab = sit_until(1, 10)
   tab.click("Order soup")
   expect tab.has_text(css("#stage"), "We desire SOUP!")
   tab.press("3")
   expect tab.is_disabled("Drop a coin") and tab.is_disabled("Hum the anthem")
-  wait(3.05s)
+  wait_ticks(30)
   expect tab.texts(css("#forecast-soup")) == ["Used"] and tab.is_disabled("Order soup")
   expect not tab.is_disabled("Drop a coin")
   tab.press("2")
@@ -50,19 +48,19 @@ test "a pause, the rules and a hidden tab each stop the clock" {
   tab.click("Pause")
   wait(5s)
   tab.press("p")
-  wait(2.05s)
+  wait_for_tick(20)
   tab.click("How to play")
   wait(5s)
   tab.click("Very well")
   tab.click("Resume")
-  wait(2.05s)
+  wait_for_tick(20)
   tab.hide()
   wait(5s)
   tab.show()
   wait(5s)
   expect tab.texts(css("#time")) == ["7:10"]
   tab.click("Paused. Carry on")
-  wait(2.05s)
+  wait_for_tick(20)
   expect tab.texts(css("#time")) == ["7:15"]
 }
 
@@ -92,7 +90,7 @@ test "one ploy too many, and somebody who was a clue short guesses and makes ame
   tab = gather_a_crowd()
   expect tab.count(css(".guessed")) == 0
   tab.click("Order soup")
-  wait(100ms)
+  wait_ticks(1)
   expect tab.count(css(".inkling")) == 4
   expect tab.texts(css(".guessed .name")) == ["Nell"]
   expect tab.texts(css("#card-barmaid .worth")) == ["90"]
@@ -106,7 +104,7 @@ test "a link to an evening that doesn't exist opens some other" {
   tab = open_tab("/?evening={each("0", "10000", "-3", "soup", "")}")
   tab.click("Turn sound off")
   tab.click("Ask for a table")
-  wait(2.05s)
+  wait_for_tick(20)
   expect tab.texts(css("#time")) == ["7:05"]
 }
 
@@ -124,8 +122,7 @@ test "Space presses a button that the keyboard has moved to, and doesn't end the
 }
 
 test "Space switches the sound and opens the rules once Tab has gone there, and the cloak stays on" {
-  tab = sit_down(3)
-  press_at(tab, [(20, "tab")])
+  tab = sit_until(3, 20)
   expect tab.texts(css(".ticker")) == ["You sit. You wait. Nobody brings a menu."]
   expect can_tab_to(tab, "Turn sound on")
   tab.press("space")
@@ -157,13 +154,12 @@ test "every screen fits a phone, with the King in view and the sound on" {
 }
 
 test "a spill stains the cloak, and a rumor is credited to its teller" {
-  tab = sit_down(3)
-  wait(40.35s)
+  tab = sit_until(3, 403)
   expect tab.count(css("#soup-stain")) == 0
-  wait(100ms)
+  wait_ticks(1)
   expect tab.texts(css(".ticker")) == ["Nell poured soup into the royal lap. +30"]
   expect tab.count(css("#soup-stain")) == 1
-  wait(7.6s)
+  wait_ticks(76)
   expect tab.texts(css(".ticker")) == ["Wat told Big Bertha about the portrait."]
 }
 
@@ -179,8 +175,7 @@ test "a ploy ends a pause, unless it has been used" {
 }
 
 test "no key makes a move, or starts the clock, while the rules are open" {
-  tab = sit_down(3)
-  wait(2.05s)
+  tab = sit_until(3, 20)
   tab.click("How to play")
   for key in ["1", "p"] {
     tab.press(key)

@@ -1,5 +1,5 @@
 import test_tabs { css, open_tab, wait }
-import ./playing { play_grudge, press_at, sit_down_at }
+import ./playing { play_grudge, press_at, sit_down_at, wait_for_tick, wait_ticks }
 
 with test_tabs
 
@@ -56,11 +56,11 @@ test "closing time takes midnight's place, at the same pace" {
   expect tab.has_text(css("main"), "You have until {closing}, {ticks / 10} seconds away.")
   expect not tab.screen().lower_ascii().contains("midnight")
   tab.click("Ask for a table")
-  wait(100ms * ticks - 50ms)
+  wait_for_tick(ticks - 1)
   expect tab.texts(css("#closing")) == [closing]
     and tab.attribute(css("progress"), "max") == "{ticks}"
   expect tab.count(css("#score")) == 0 and not tab.screen().lower_ascii().contains("midnight")
-  wait(100ms)
+  wait_ticks(1)
   tab.press("space")
   expect tab.texts(css("#time")) == [closing] and tab.texts(css("#score")) == ["0"]
   expect tab.texts(css("#summary"))

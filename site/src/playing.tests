@@ -1,4 +1,6 @@
-// Helpers for the page tests.
+// Helpers for the page tests. A moment of an evening is given in ticks, as the rules give it, and
+// there are ten to a second. Seconds are for what takes real time, such as a guard or an animation,
+// and for waits whose exact length doesn't matter.
 import test_tabs { BoundingBox, BrowserTab, css, open_tab, wait }
 
 // The sound is turned off because it needs Chromium, where a long evening is slow to play.
@@ -11,12 +13,24 @@ pub fn sit_down_at(address: Str) -> BrowserTab {
   tab
 }
 
+// Counting from when the clock has just started, or started again, this waits until halfway through
+// a tick. What the test does next then never ties with the clock's timer.
+pub fn wait_for_tick(at: Int) { wait(100ms * at + 50ms) }
+
+pub fn wait_ticks(count: Int) { wait(100ms * count) }
+
+pub fn sit_until(number: Int, at: Int) -> BrowserTab {
+  tab = sit_down(number)
+  wait_for_tick(at)
+  tab
+}
+
 // Starting just after "Ask for a table", this presses each key at its tick.
 pub fn press_at(tab: BrowserTab, keys: [(Int, Str)]) {
-  wait(50ms)
+  wait_for_tick(0)
   var now = 0
   for (at, key) in keys {
-    wait(100ms * (at - now))
+    wait_ticks(at - now)
     tab.press(key)
     now = at
   }
@@ -44,10 +58,9 @@ pub fn play_grudge(number: Int, keys: [(Int, Str)]) -> BrowserTab {
 //     Orlando     hall     20 + 30 + 10, mid-insult
 //     Dot         gallery  20 + 20 + 10, mid-insult
 pub fn gather_a_crowd() -> BrowserTab {
-  tab = sit_down(3)
-  wait(64.05s)
+  tab = sit_until(3, 640)
   tab.click("Hum the anthem")
-  wait(8s)
+  wait_ticks(80)
   tab
 }
 

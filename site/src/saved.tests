@@ -1,5 +1,5 @@
 import test_tabs { css, open_tab, wait }
-import ./playing { gather_a_crowd, play_grudge, press_at, sit_down }
+import ./playing { gather_a_crowd, play_grudge, press_at, sit_down, sit_until, wait_ticks }
 
 with test_tabs
 
@@ -11,10 +11,7 @@ test "the best score outlasts a tie, a worse evening and a reload" {
   expect tab.texts(css("#standing")) == ["your best yet!"]
   wait(1s)
   tab.click("Replay this one")
-  wait(64.05s)
-  tab.press("2")
-  wait(8s)
-  tab.press("space")
+  press_at(tab, [(640, "2"), (720, "space")])
   expect tab.texts(css("#score")) == ["485"] and tab.texts(css("#standing")) == ["points"]
   wait(1s)
   tab.click("Another evening")
@@ -57,9 +54,8 @@ test "of two tabs that play at once, the better score is kept, whichever ends fi
   set_time_limit(120s)
   better = sit_down(3)
   worse = sit_down(3)
-  wait(64.05s)
-  better.press("2")
-  wait(8s)
+  press_at(better, [(640, "2")])
+  wait_ticks(80)
   is_better_first = each(true, false)
   if is_better_first { better.press("space") }
   worse.press("space")
@@ -82,8 +78,7 @@ test "a tab that missed another's better score doesn't call its own the best yet
 
 test "a score is judged against the newest save, whether or not the tab heard of it" {
   set_time_limit(120s)
-  tab = sit_down(3)
-  wait(5.05s)
+  tab = sit_until(3, 50)
   best = each(89, 90, 91)
   is_quiet = each(true, false)
   tab.store(:local, "king-orders-soup", as_saved(best, is_quiet), is_heard: each(true, false))

@@ -1,5 +1,7 @@
 import test_tabs { BrowserTab, css, wait }
-import ../playing { boxes_of, encloses, sit_down }
+import ../playing {
+  boxes_of, encloses, play_evening, sit_down, sit_until, wait_for_tick, wait_ticks,
+}
 
 with test_tabs
 
@@ -13,13 +15,7 @@ fn is_inside_frame(tab: BrowserTab, figures: Str) -> Bool {
 
 test "witnesses who are caught in the doorways are drawn whole" {
   set_time_limit(120s)
-  tab = sit_down(417)
-  wait(60.05s)
-  tab.press("2")
-  wait(3.2s)
-  tab.press("1")
-  wait(4s)
-  tab.press("space")
+  tab = play_evening(417, [(600, "2"), (632, "1"), (672, "space")])
   wait(2s)
   expect tab.texts(css("#score")) == ["260"]
   for witness in ["#servant-cook", "#servant-innkeeper"] {
@@ -30,8 +26,8 @@ test "witnesses who are caught in the doorways are drawn whole" {
 
 test "at midnight Mr. Grubb stands beside the King, and not in front" {
   set_time_limit(480s)
-  tab = sit_down(7)
-  wait(122s)
+  tab = sit_until(7, 1200)
+  wait(2s)
   expect tab.texts(css("#score")) == ["0"]
   (king, grubb) = (tab.bounding_box(css("#stranger")), tab.bounding_box(css("#servant-innkeeper")))
   expect not grubb.overlaps(king) and is_inside_frame(tab, "#servant-innkeeper")
@@ -39,9 +35,7 @@ test "at midnight Mr. Grubb stands beside the King, and not in front" {
 
 test "the frame doesn't cut Mrs. Grubb's bubble in the gallery" {
   set_time_limit(120s)
-  tab = sit_down(1)
-  wait(16.05s)
-  tab.press("space")
+  tab = play_evening(1, [(160, "space")])
   wait(2s)
   expect tab.has_text(css("#picture"), "put—")
   frame = tab.bounding_box(css("#picture svg"))
@@ -63,10 +57,10 @@ const endings: List<Play> = [
 
 fn measure_the_picture(play: Play) {
   tab = sit_down(play.number)
-  wait(50ms)
+  wait_for_tick(0)
   var now = 0
   for (at, key) in play.keys + [(play.ends_at, "space")] {
-    wait(100ms * (at - now))
+    wait_ticks(at - now)
     tab.press(key)
     now = at
   }

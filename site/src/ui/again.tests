@@ -1,5 +1,5 @@
 import test_tabs { css, wait }
-import ../playing { gather_a_crowd, sit_down }
+import ../playing { gather_a_crowd, press_at, sit_down, wait_for_tick }
 
 with test_tabs
 
@@ -10,10 +10,7 @@ test "a replay starts the same evening afresh" {
   wait(1s)
   tab.click("Replay this one")
   expect tab.texts(css(".ledger .worth")) == ["0", "0", "0", "0", "0", "0", "0"]
-  wait(64.05s)
-  tab.press("2")
-  wait(8s)
-  tab.press("space")
+  press_at(tab, [(640, "2"), (720, "space")])
   expect tab.texts(css("#score")) == ["485"]
 }
 
@@ -23,7 +20,7 @@ test "the copied link opens the evening that was just played" {
   tab.press("space")
   wait(1s)
   tab.click("Another evening")
-  wait(30.05s)
+  wait_for_tick(300)
   cards = tab.texts(css(".ledger li"))
   tab.press("space")
   wait(1s)
@@ -33,7 +30,7 @@ test "the copied link opens the evening that was just played" {
   expect number != "3"
 
   friend = sit_down((number else "").to_int() else panic("the link has no number"))
-  wait(30.05s)
+  wait_for_tick(300)
   expect friend.texts(css(".ledger li")) == cards
 }
 

@@ -1,6 +1,6 @@
 // Plays whole evenings on the page, and compares all that it then says with an onlooker's notes.
 import test_tabs { BrowserTab, css, wait }
-import ../playing { sit_down }
+import ../playing { sit_down, wait_for_tick, wait_ticks }
 import ../rules/cast { Who }
 import ../rules/clues { Clue }
 import ../rules/evening { Evening, EveningNumber }
@@ -45,15 +45,15 @@ fn watched(play: Play) -> (Evening, Onlooker) {
 
 fn play_and_read_back(play: Play) {
   tab = sit_down(play.number)
-  wait(50ms)
+  wait_for_tick(0)
   var now = 0
   for (at, move) in play.ploys {
-    wait(100ms * (at - now))
+    wait_ticks(at - now)
     tab.press(move.key)
     now = at
   }
 
-  wait(100ms * (play.ends_at - now))
+  wait_ticks(play.ends_at - now)
   (evening, notes) = watched(play)
   is_in_time = play.ends_at < 1200
   witnesses = evening.staff.filter(servant => is_in_time and is_in_view(servant))
@@ -189,9 +189,9 @@ test "every forecast is what its ploy would do, until the last moment" with test
   (number, used) = each((1, Move.anthem), (5, Move.coin))
   tab = sit_down(number)
   var evening = Evening(number)
-  wait(50ms)
+  wait_for_tick(0)
   while evening.now < 1199 {
-    wait(1.1s)
+    wait_ticks(11)
     run_to(edit evening, evening.now + 11)
     if evening.now == 880 {
       tab.press(used.key)

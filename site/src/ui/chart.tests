@@ -1,5 +1,5 @@
-import test_tabs { css, wait }
-import ../playing { gather_a_crowd, play_evening, play_grudge, show_me }
+import test_tabs { css }
+import ../playing { gather_a_crowd, play_evening, play_grudge, show_me, wait_ticks }
 import ../rules/helpers { run_to }
 
 with test_tabs
@@ -20,7 +20,7 @@ test "the chart marks the player's moment, and the better one that was coming" {
 
 test "waiting as the chart advises scores what it promised" {
   tab = gather_a_crowd()
-  wait(1.9s)
+  wait_ticks(19)
   tab.press("space")
   expect tab.texts(css("#score")) == ["520"]
   expect tab.texts(css("figcaption")) == ["No moment of this evening would have scored more."]
@@ -28,14 +28,14 @@ test "waiting as the chart advises scores what it promised" {
 
 test "waiting too long is told when the best chance was" {
   tab = gather_a_crowd()
-  wait(20s)
+  wait_ticks(200)
   tab.press("space")
   expect tab.texts(css("figcaption")) == ["Your best chance was at 10:04, for 520 points."]
 }
 
 test "a player who was a tick early isn't told to wait until the time that they chose" {
   tab = gather_a_crowd()
-  wait(1.8s)
+  wait_ticks(18)
   tab.press("space")
   expect tab.has_text(css("#summary"), "At 10:04 the cloak came off")
   expect tab.texts(css("figcaption"))

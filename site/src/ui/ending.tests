@@ -40,13 +40,7 @@ test "the King's epithet changes at 150 points, and again at 300" {
 }
 
 test "amends are struck out and score nothing, and a guess shows its evidence" {
-  tab = sit_down(3)
-  wait(64.05s)
-  tab.press("2")
-  wait(4s)
-  tab.press("1")
-  wait(7s)
-  tab.press("space")
+  tab = play_evening(3, [(640, "2"), (680, "1"), (750, "space")])
   expect tab.texts(css("#caption-barmaid li")) == [
     "7:09 Declared the King not her table 10",
     "8:07 Served the King a thumb in his soup 20",
@@ -72,13 +66,7 @@ test "the tableau stays frozen, whatever is pressed" {
 
 test "at midnight it's too late to score, and the rumors are still credited" {
   set_time_limit(120s)
-  tab = sit_down(3)
-  wait(64.05s)
-  tab.press("2")
-  wait(4s)
-  tab.press("1")
-  wait(53s)
-  tab.press("space")
+  tab = play_evening(3, [(640, "2"), (680, "1"), (1210, "space")])
   expect tab.is_visible("Osric the Forever Incognito") and tab.texts(css("#score")) == ["0"]
   expect tab.count(css(".witness")) == 0 and tab.count(css(".absent")) == 7
   expect tab.count(css("#majesty")) == 0

@@ -1,7 +1,10 @@
 // A press does what its button or key said when it was aimed, whatever the staff do meanwhile.
 import random
 import test_tabs { BrowserTab, becomes_true, css, wait }
-import ../playing { can_tab_to, middle_of, play_grudge, point_to, sit_down, sit_down_at }
+import ../playing {
+  can_tab_to, middle_of, play_grudge, point_to, sit_down, sit_down_at, sit_until, wait_for_tick,
+  wait_ticks,
+}
 
 with test_tabs
 
@@ -11,7 +14,7 @@ fn click_as_words_go(tab: BrowserTab, selector: Str, words: Str) {
   expect tab.has_text(css(selector), words)
   point_to(tab, middle_of(tab.bounding_box(css(selector))))
   tab.pointer_down()
-  wait(100ms)
+  wait_ticks(1)
   expect tab.count(css(selector, showing: words)) == 0
   tab.pointer_up()
 }
@@ -19,23 +22,21 @@ fn click_as_words_go(tab: BrowserTab, selector: Str, words: Str) {
 test "a click on the cloak counts, though a seal comes within reach under it" {
   set_time_limit(120s)
   tab = play_grudge(7, [(790, "3")])
-  wait(3.9s)
+  wait_ticks(39)
   click_as_words_go(tab, "#promise", "no seal")
   expect tab.texts(css("#score, #outcome h3")) == ["730", "Gold seal!"]
 }
 
 test "a click on the cloak counts, though an insult ends under it" {
   set_time_limit(120s)
-  tab = sit_down(3)
-  wait(74.45s)
+  tab = sit_until(3, 744)
   click_as_words_go(tab, "#witnesses b", "1 mid-insult!")
   expect tab.texts(css("#score")) == ["470"]
 }
 
 test "a click on a ploy counts, though its warning goes from under it" {
   set_time_limit(120s)
-  tab = sit_down(3)
-  wait(98.75s)
+  tab = sit_until(3, 987)
   click_as_words_go(tab, "#forecast-coin b", "1 would guess!")
   expect tab.texts(css("#forecast-coin")) == ["Used"]
 }
@@ -58,13 +59,13 @@ test "a slow click on any part of any move's button makes that move" {
   tab = sit_down_at(
     "/?{dice.choice(["grudge=1", "grudge=7", "evening={dice.between(1, 9999)}"]) else ""}"
   )
-  wait(100ms * dice.between(100, 700))
+  wait_ticks(dice.between(100, 700))
   var ploys: List<Text> = ["soup", "anthem", "coin"]
   dice.shuffle(edit ploys)
   for ploy in ploys {
     click_slowly(tab, "#ploy-{ploy}", edit dice)
     expect tab.texts(css("#forecast-{ploy}")) == ["Used"]
-    wait(3.1s)
+    wait_ticks(31)
   }
 
   click_slowly(tab, ".reveal", edit dice)
@@ -83,9 +84,9 @@ test "Space throws off the cloak after a click on a ploy was called off" {
   set_time_limit(120s)
   tab = sit_down(3)
   tab.resize(1366, 768)
-  wait(72.05s)
+  wait_for_tick(720)
   call_off_click(tab, "Drop a coin")
-  wait(1.9s)
+  wait_ticks(19)
   expect tab.has_text(css("#forecast-coin"), "would hear")
   tab.press("space")
   expect tab.texts(css("#score")) == ["545"]
@@ -93,8 +94,7 @@ test "Space throws off the cloak after a click on a ploy was called off" {
 
 test "Space tries a ploy that Tab has gone to, and the cloak stays on until the next" {
   set_time_limit(120s)
-  tab = sit_down(3)
-  wait(72.05s)
+  tab = sit_until(3, 720)
   expect can_tab_to(tab, "Drop a coin")
   tab.press("space")
   expect tab.texts(css("#forecast-coin")) == ["Used"] and tab.count(css("#score")) == 0

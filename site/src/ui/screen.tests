@@ -1,5 +1,7 @@
 import test_tabs { BoundingBox, BrowserTab, css, open_blank_tab, open_tab, wait }
-import ../playing { boxes_of, encloses, play_evening, play_grudge, press_at, sit_down }
+import ../playing {
+  boxes_of, encloses, play_evening, play_grudge, press_at, sit_down, wait_for_tick, wait_ticks,
+}
 
 with test_tabs
 
@@ -49,7 +51,7 @@ test "a sideways phone shows the inn and the buttons together" {
   }
 
   tab.click("Ask for a table")
-  wait(40.05s)
+  wait_for_tick(400)
   for (width, height) in phones {
     tab.resize(width, height)
     expect_all_in_sight(tab, window_of(width, height))
@@ -60,14 +62,14 @@ test "turning the phone loses nothing, and leaves the King and the buttons in si
   set_time_limit(120s)
   tab = sit_down(3)
   tab.resize(390, 844)
-  wait(40.05s)
+  wait_for_tick(400)
   tab.scroll_by(css("main"), 0.0, 2000.0)
   tab.resize(844, 390)
-  wait(24s)
+  wait_ticks(240)
   expect tab.texts(css("#time")) == ["9:40"]
   expect_all_in_sight(tab, window_of(844, 390))
   tab.click("Hum the anthem")
-  wait(8s)
+  wait_ticks(80)
   tab.click("Throw off the cloak")
   expect tab.texts(css("#score")) == ["485"]
 }
@@ -95,10 +97,7 @@ test "any window that's wider than it is tall shows all that the player needs" {
 
   // At 10:00 there are three digits at stake, three insults and two warnings.
   tab.click("Ask for a table")
-  wait(64.05s)
-  tab.press("2")
-  wait(8s)
-  tab.press("p")
+  press_at(tab, [(640, "2"), (720, "p")])
   for (width, height) in shapes {
     tab.resize(width, height)
     expect_all_in_sight(tab, window_of(width, height))
@@ -135,12 +134,7 @@ test "a phone shows every bubble either way up, when the King and all seven spea
   tab.visit("/?evening=77")
   tab.store(:local, "king-orders-soup", `{"best_score":1000,"is_muted":true}`)
   tab.click("Ask for a table")
-  wait(35.55s)
-  tab.press("3")
-  wait(4.1s)
-  tab.press("1")
-  wait(1.2s)
-  tab.press("p")
+  press_at(tab, [(355, "3"), (396, "1"), (408, "p")])
   wait(1s)
   expect_bubbles_whole(tab, ".bubble", 8)
   expect_all_in_sight(tab, window_of(568, 320))

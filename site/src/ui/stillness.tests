@@ -1,7 +1,7 @@
 // During an evening, the four buttons keep their places and sizes.
 import random
 import test_tabs { BoundingBox, BrowserTab, css, open_blank_tab, wait }
-import ../playing { encloses, middle_of, sit_down, tap_at }
+import ../playing { encloses, middle_of, sit_down, tap_at, wait_for_tick, wait_ticks }
 
 with test_tabs
 
@@ -11,7 +11,7 @@ test "on a narrow phone, a tap finds the ploy that it was aimed at half a second
   set_time_limit(120s)
   tab = sit_down(3)
   tab.resize(320, 568)
-  wait(10.25s)
+  wait_for_tick(102)
   aim = middle_of(tab.bounding_box(css("#ploy-coin strong")))
   wait(500ms)
   tap_at(tab, aim)
@@ -23,10 +23,10 @@ test "on a narrow phone, the buttons hold still at every tick until midnight" {
   tab = sit_down(3)
   (width, height) = each((320, 568), (344, 700))
   tab.resize(width, height)
-  wait(50ms)
+  wait_for_tick(0)
   first = buttons_of(tab)
   for _ in 1..1200 {
-    wait(100ms)
+    wait_ticks(1)
     expect buttons_of(tab) == first
   }
 }
@@ -62,13 +62,13 @@ test "in any window, the buttons stay where they began, whatever happens at the 
   first = windows.map(window => buttons_in(tab, window))
 
   for key in ["1", "p", "p", "2", "", "3", ""] {
-    wait(100ms * dice.between(60, 160))
+    wait_ticks(dice.between(60, 160))
     if not key.is_empty() { tab.press(key) }
     if key == "2" {
       tab.store(:local, "king-orders-soup", `{"best_score":1000,"is_muted":true}`)
     }
 
-    wait(100ms * dice.between(0, 30))
+    wait_ticks(dice.between(0, 30))
     for i, window in windows { expect buttons_in(tab, window) == first[i] }
   }
 }
