@@ -1,5 +1,7 @@
 import test_tabs { becomes_true, css, open_tab, wait }
-import ./playing { can_tab_to, gather_a_crowd, sit_down, sit_until, wait_for_tick, wait_ticks }
+import ./playing {
+  can_tab_to, gather_a_crowd, save_best, sit_down, sit_until, wait_for_tick, wait_ticks,
+}
 import ./rules/evening { Evening }
 import ./rules/helpers { run_to }
 import ./rules/inn
@@ -224,7 +226,7 @@ test "a best score doesn't push the top bar off a phone's screen" {
   set_time_limit(120s)
   tab = sit_down(3)
   tab.resize(360, 640)
-  tab.store(:local, "king-orders-soup", `{"best_score":485,"is_muted":true}`)
+  save_best(tab, 485)
   expect tab.is_visible("Best: 485") and not tab.overflows_horizontally(css("html"))
 }
 
@@ -233,7 +235,7 @@ test "no screen is wider than its window, even with the longest best score" {
   tab = open_tab("/?evening=3")
   (width, height) = (each(320, 360, 641, 761, 1001), each(640, 800))
   tab.resize(width, height)
-  tab.store(:local, "king-orders-soup", `{"best_score":1000,"is_muted":true}`)
+  save_best(tab, 1000)
   expect tab.is_visible("Best: 1000") and not tab.overflows_horizontally(css("html"))
   for button in ["Ask for a table", "Pause", "Throw off the cloak", "Copy a link to it"] {
     tab.click(button)

@@ -69,6 +69,17 @@ pub fn show_me(tab: BrowserTab) {
   tab.click("Show me")
 }
 
+// These are written out apart from saved.stet, since old saves depend on them.
+pub const score_key = "king-orders-soup"
+pub const seal_key = "king-orders-soup-seals"
+
+pub fn as_saved(best: Int, is_quiet: Bool) -> Text {
+  "\{\"best_score\":{best},\"is_muted\":{is_quiet}}"
+}
+
+// The tab hears of this as another tab's save. The sound stays off.
+pub fn save_best(tab: BrowserTab, best: Int) { tab.store(:local, score_key, as_saved(best, true)) }
+
 // Presses Tab until the target has the focus, for at most one round of the page.
 pub fn can_tab_to(tab: BrowserTab, target: Str) -> Bool {
   for _ in 0..12 {
@@ -77,6 +88,10 @@ pub fn can_tab_to(tab: BrowserTab, target: Str) -> Bool {
   }
 
   false
+}
+
+pub fn window_of(width: Int, height: Int) -> BoundingBox {
+  BoundingBox { x: 0.0, y: 0.0, width: F64(width), height: F64(height) }
 }
 
 // Layout is rounded, so this allows half a pixel.

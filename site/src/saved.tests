@@ -1,5 +1,8 @@
 import test_tabs { css, open_tab, wait }
-import ./playing { gather_a_crowd, play_grudge, press_at, sit_down, sit_until, wait_ticks }
+import ./playing {
+  as_saved, gather_a_crowd, play_grudge, press_at, save_best, score_key, seal_key, sit_down,
+  sit_until, wait_ticks,
+}
 
 with test_tabs
 
@@ -24,7 +27,7 @@ test "the best score outlasts a tie, a worse evening and a reload" {
 
 test "a full or damaged store doesn't spoil the reveal" {
   tab = gather_a_crowd()
-  tab.store(:local, "king-orders-soup", "\{\"best_score\": -5")
+  tab.store(:local, score_key, "\{\"best_score\": -5")
   tab.set_storage_full(true)
   tab.press("space")
   expect tab.texts(css("#score")) == ["485"]
@@ -43,7 +46,7 @@ test "turning the sound off is remembered, and leaves Space to the game" {
 
 test "a best score that an earlier version saved is kept when the sound is switched" {
   tab = open_tab("/")
-  tab.store(:local, "king-orders-soup", `{"best_score":310}`)
+  tab.store(:local, score_key, `{"best_score":310}`)
   tab.reload()
   tab.click("Turn sound off")
   tab.reload()
@@ -70,7 +73,7 @@ test "of two tabs that play at once, the better score is kept, whichever ends fi
 
 test "a tab that missed another's better score doesn't call its own the best yet" {
   tab = gather_a_crowd()
-  tab.store(:local, "king-orders-soup", `{"best_score":600,"is_muted":true}`, is_heard: false)
+  tab.store(:local, score_key, as_saved(600, true), is_heard: false)
   tab.press("space")
   expect tab.texts(css("#best")) == ["Best: 600"] and tab.texts(css("#score")) == ["485"]
   expect tab.texts(css("#standing")) == ["points"]
@@ -81,32 +84,21 @@ test "a score is judged against the newest save, whether or not the tab heard of
   tab = sit_until(3, 50)
   best = each(89, 90, 91)
   is_quiet = each(true, false)
-  tab.store(:local, "king-orders-soup", as_saved(best, is_quiet), is_heard: each(true, false))
+  tab.store(:local, score_key, as_saved(best, is_quiet), is_heard: each(true, false))
   tab.press("space")
   expect tab.texts(css("#score")) == ["90"]
   expect tab.texts(css("#standing")) == [if best < 90 { "your best yet!" } else { "points" }]
-  expect tab.stored(:local, "king-orders-soup") == as_saved(max(best, 90), is_quiet)
+  expect tab.stored(:local, score_key) == as_saved(max(best, 90), is_quiet)
 }
 
 test "the sound's button does what it says, whether or not the tab heard of the newest save" {
   tab = open_tab("/")
   if each(true, false) { tab.click("Turn sound off") }
-  tab.store(
-    :local,
-    "king-orders-soup",
-    as_saved(70, each(true, false)),
-    is_heard: each(true, false),
-  )
+  tab.store(:local, score_key, as_saved(70, each(true, false)), is_heard: each(true, false))
   wants_quiet = tab.is_visible("Turn sound off")
   tab.click(if wants_quiet { "Turn sound off" } else { "Turn sound on" })
-  expect tab.stored(:local, "king-orders-soup") == as_saved(70, wants_quiet)
+  expect tab.stored(:local, score_key) == as_saved(70, wants_quiet)
 }
-
-fn as_saved(best: Int, is_quiet: Bool) -> Text {
-  "\{\"best_score\":{best},\"is_muted\":{is_quiet}}"
-}
-
-const seal_key = "king-orders-soup-seals"
 
 test "a seal is added to the newest save, whether or not the tab heard of it" {
   tab = play_grudge(2, [(300, "1"), (320, "p")])
@@ -117,7 +109,7 @@ test "a seal is added to the newest save, whether or not the tab heard of it" {
   tab.store(:local, seal_key, before, is_heard: each(true, false))
   tab.press("space")
   expect tab.stored(:local, seal_key) == after
-  expect tab.stored(:local, "king-orders-soup") == as_saved(345, true)
+  expect tab.stored(:local, score_key) == as_saved(345, true)
 }
 
 test "an ordinary evening saves no seal" {
@@ -128,7 +120,7 @@ test "an ordinary evening saves no seal" {
 
 test "a full or damaged store doesn't spoil the seal, or lose the best score" {
   tab = play_grudge(2, [(300, "1"), (330, "p")])
-  tab.store(:local, "king-orders-soup", as_saved(485, true))
+  save_best(tab, 485)
   tab.store(:local, seal_key, `{"best":[["horse","green"]]}`)
   tab.set_storage_full(each(true, false))
   tab.press("space")

@@ -1,24 +1,20 @@
 import ../rules/clock { Tick }
 import ../rules/clues { Clue }
 import ../rules/evening { EveningNumber }
-import ../rules/helpers { run_to }
+import ../rules/helpers { played }
 
 test "in the tableau, just the witnesses are drawn between the walls" (
   number: EveningNumber,
   wait: u8,
 ) {
-  var evening = Evening(number)
-  run_to(edit evening, Int(wait) * 4)
-  evening.throw_off_cloak()
+  evening = played(:ordinary(number), [], Int(wait) * 4)
   for i, at in marks(evening) {
     expect (west_wall < at.x < east_wall) == evening.staff[i].sees_king()
   }
 }
 
 test "a crowd on one side of the King stays inside the hall" {
-  var evening = Evening(21)
-  run_to(edit evening, 48)
-  evening.throw_off_cloak()
+  evening = played(:ordinary(21), [], 48)
   drawn_inside = marks(evening).count(at => west_wall < at.x < east_wall)
   expect drawn_inside == evening.staff.count(servant => servant.sees_king())
 }

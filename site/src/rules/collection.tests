@@ -10,7 +10,7 @@ test "a grudge keeps its best seal, and the others are left alone" {
     (200, some(Seal.gold)),
     (1200, some(Seal.gold)),
   ] {
-    collection.record(played(:horse, [], ends_at))
+    collection.record(played(:grudge(:horse), [], ends_at))
     expect Grudge.all.map(grudge => collection.seal_for(grudge))
       == [kept, none, none, none, none, none, none]
   }

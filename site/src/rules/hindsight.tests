@@ -31,7 +31,7 @@ test "in a grudge, hindsight marks just the moments at which a reveal earns a se
   wait: Tick,
 ) {
   ploy_at = wait % grudge.closes_at
-  found = chances(helpers.played(grudge, [(ploy, ploy_at)], ploy_at))
+  found = chances(helpers.played(:grudge(grudge), [(ploy, ploy_at)], ploy_at))
   stretches = sealed_stretches(found)
   expect found.size == grudge.closes_at
 
@@ -59,17 +59,8 @@ test "the best chance is the earliest of the highest that count" {
   expect best_of(choices[1..2], true) is none
 }
 
-// Tries each ploy that's due before this tick, and then throws off the cloak.
-fn played_until(occasion: Occasion, ploys: [(Clue, Int)], ends_at: Int) -> Evening {
-  var evening = Evening.of(occasion)
-  for (ploy, at) in ploys.filter(((_, at)) => at < ends_at).sorted_by(((_, at)) => at) {
-    run_to(edit evening, at)
-    evening.try_ploy(ploy)
-  }
-
-  run_to(edit evening, ends_at)
-  evening.throw_off_cloak()
-  evening
+fn due_before(tick: Int, ploys: [(Clue, Int)]) -> List<(Clue, Int)> {
+  ploys.filter(((_, at)) => at < tick).sorted_by(((_, at)) => at)
 }
 
 test "the best chance is shown just as if the player had taken it, and scores what the chart said" (
@@ -77,12 +68,12 @@ test "the best chance is shown just as if the player had taken it, and scores wh
   times: (Tick, Tick, Tick),
   ends_at: Tick,
 ) {
-  planned: List<(Clue, Int)> = [(:soup, times.0), (:anthem, times.1), (:coin, times.2)]
-  played = played_until(occasion, planned, ends_at)
+  tried = due_before(ends_at, [(:soup, times.0), (:anthem, times.1), (:coin, times.2)])
+  played = helpers.played(occasion, tried, ends_at)
   best = best_of(chances(played), played.grudge is not none) else return
   shown = revealed_at(played, best.at)
 
-  taken = played_until(occasion, planned.filter(((_, at)) => at < ends_at), best.at)
+  taken = helpers.played(occasion, due_before(best.at, tried), best.at)
   expect shown.is_revealed and shown.now == best.at and not was_missed(best, taken)
   expect shown.slips == taken.slips and tableau.captions(shown) == tableau.captions(taken)
   expect tableau.score(shown) == best.points and seals.seal_of(shown) == best.seal

@@ -2,7 +2,7 @@ import ./clues { Clue }
 import ./helpers { played, run_to }
 
 fn outcome(grudge: Grudge, ploys: [(Clue, Int)], ends_at: Int) -> (Int, Seal?, List<Shortfall>) {
-  evening = played(grudge, ploys, ends_at)
+  evening = played(:grudge(grudge), ploys, ends_at)
   (tableau.score(evening), seal_of(evening), shortfalls(grudge, evening))
 }
 

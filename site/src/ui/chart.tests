@@ -1,6 +1,6 @@
 import test_tabs { css }
 import ../playing { gather_a_crowd, play_evening, play_grudge, show_me, wait_ticks }
-import ../rules/helpers { run_to }
+import ../rules/helpers { played }
 
 with test_tabs
 
@@ -43,9 +43,7 @@ test "a player who was a tick early isn't told to wait until the time that they 
 }
 
 test "advice points the right way, and names a time only if the clock would tell it apart" {
-  var evening = Evening(3)
-  run_to(edit evening, each(100..104))
-  evening.throw_off_cloak()
+  evening = played(:ordinary(3), [], each(100..104))
   best = Chance { at: each(92..112), points: 999 }
   if best.at == evening.now { return }
 
@@ -89,12 +87,11 @@ test "a chart says so if no moment would have earned a seal" {
 
 test "only a reveal that earned its seal is told that nothing was better" {
   best = Chance { at: 920, points: 730, seal: :gold }
-  expect lesson(helpers.played(:none_the_wiser, [(:coin, 860)], 947), best)
+  expect lesson(played(:grudge(:none_the_wiser), [(:coin, 860)], 947), best)
     == "Your best chance was at 10:50, for 730 points and a gold seal."
-  expect lesson(helpers.played(:none_the_wiser, [(:coin, 860)], 943), Chance {
-    ..best,
-    points: 720,
-  }) == "No moment that earns a seal would have scored more."
+  sealed = played(:grudge(:none_the_wiser), [(:coin, 860)], 943)
+  expect lesson(sealed, Chance { ..best, points: 720 })
+    == "No moment that earns a seal would have scored more."
 }
 
 test "a ploy in the very tick of the reveal scores nothing, but is part of the later chance" {

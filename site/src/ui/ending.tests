@@ -1,5 +1,5 @@
-import test_tabs { BrowserTab, css, wait }
-import ../playing { gather_a_crowd, play_evening, sit_down }
+import test_tabs { css, wait }
+import ../playing { encloses, gather_a_crowd, play_evening, sit_down, window_of }
 
 with test_tabs
 
@@ -84,11 +84,6 @@ test "a stray press on the way in doesn't end the evening, but one while paused 
   expect tab.count(css("#score")) == 1
 }
 
-fn is_in_window(tab: BrowserTab, selector: Str, height: Int) -> Bool {
-  box = tab.bounding_box(css(selector))
-  box.y > -1.0 and box.y + box.height < F64(height + 1)
-}
-
 test "the tableau is in sight after a reveal on a phone that's held sideways" {
   set_time_limit(120s)
   tab = sit_down(3)
@@ -96,7 +91,7 @@ test "the tableau is in sight after a reveal on a phone that's held sideways" {
   wait(1s)
   tab.press("space")
   wait(2s)
-  expect is_in_window(tab, "#majesty", 390)
+  expect encloses(window_of(844, 390), tab.bounding_box(css("#majesty")))
 }
 
 test "a reveal shows the whole picture and the score, in any window, however it was scrolled" {
@@ -108,6 +103,9 @@ test "a reveal shows the whole picture and the score, in any window, however it 
   if each(false, true) { tab.scroll_by(css("main"), 0.0, 2000.0) }
   tab.press("space")
   wait(2s)
-  expect is_in_window(tab, ".frame", height) and is_in_window(tab, "#score", height)
+  for part in [".frame", "#score"] {
+    expect encloses(window_of(width, height), tab.bounding_box(css(part)))
+  }
+
   expect not tab.overflows_horizontally(css("html"))
 }

@@ -1,5 +1,5 @@
-import test_tabs { BoundingBox, BrowserTab, css, open_tab, wait }
-import ../playing { encloses, play_grudge, press_at, sit_down }
+import test_tabs { BrowserTab, css, open_tab, wait }
+import ../playing { encloses, play_grudge, press_at, score_key, seal_key, sit_down, window_of }
 
 with test_tabs
 
@@ -78,7 +78,9 @@ test "the list keeps the horse's gold through worse reveals and a reload" {
 test "a save from before the grudges opens whole, and two tabs' seals are both kept" {
   set_time_limit(120s)
   first = open_tab("/?grudge=2")
-  first.store(:local, "king-orders-soup", `{"best_score":485,"is_muted":true}`)
+
+  // This is just as that version wrote it, whatever a save holds now.
+  first.store(:local, score_key, `{"best_score":485,"is_muted":true}`)
   first.reload()
   second = open_tab("/")
   expect first.is_visible("Best: 485") and first.is_visible("Turn sound on")
@@ -105,7 +107,7 @@ test "a save from before the grudges opens whole, and two tabs' seals are both k
 fn full_house_after(sealed: [Grudge], ends_at: Int) -> BrowserTab {
   tab = play_grudge(7, [(790, "3"), (ends_at, "p")])
   pairs = sealed.map(grudge => `["` + grudge.name + `","red"]`).join(",")
-  tab.store(:local, "king-orders-soup-seals", `{"best":[` + pairs + `]}`)
+  tab.store(:local, seal_key, `{"best":[` + pairs + `]}`)
   tab.press("space")
   wait(1s)
   tab
@@ -133,7 +135,7 @@ test "the list opens at its beginning and fits any window, and a choice leaves t
   (width, height) = each((320, 568), (568, 320), (1366, 768))
   tab = open_tab("/")
   tab.resize(width, height)
-  window = BoundingBox { x: 0.0, y: 0.0, width: F64(width), height: F64(height) }
+  window = window_of(width, height)
   expect encloses(window, tab.bounding_box("Grudges"))
   tab.click("Grudges")
   wait(1s)

@@ -1,6 +1,8 @@
 // Goes to and fro between the player's own ending and the chance that they missed.
 import test_tabs { BoundingBox, BrowserTab, css, wait }
-import ../playing { boxes_of, can_tab_to, encloses, play_evening, play_grudge, press_at, show_me }
+import ../playing {
+  boxes_of, can_tab_to, encloses, play_evening, play_grudge, press_at, show_me, window_of,
+}
 
 with test_tabs
 
@@ -184,7 +186,7 @@ test "each press brings the picture into sight, with its plaque, and with every 
   wait(2s)
   for (width, height) in [(390, 844), (568, 320), (320, 568), (1366, 650)] {
     tab.resize(width, height)
-    window = BoundingBox { x: 0.0, y: 0.0, width: F64(width), height: F64(height) }
+    window = window_of(width, height)
     for (button, score) in [("Show me", "545"), ("Show me", "545"), ("Back to my moment", "240")] {
       tab.scroll_by(css("main"), 0.0, 5000.0)
       expect not encloses(window, tab.bounding_box(css("#picture svg")))

@@ -1,5 +1,5 @@
-import test_tabs { BoundingBox, BrowserTab, css, wait }
-import ../playing { encloses, play_grudge, press_at, sit_down }
+import test_tabs { BrowserTab, css, wait }
+import ../playing { encloses, play_grudge, press_at, sit_down, window_of }
 
 with test_tabs
 
@@ -110,7 +110,7 @@ test "on a phone, the seal is stamped in sight, with the picture and the score" 
   tab.resize(width, height)
   tab.press("space")
   wait(2s)
-  window = BoundingBox { x: 0.0, y: 0.0, width: F64(width), height: F64(height) }
+  window = window_of(width, height)
   for part in [".frame", "#score", ".stamp circle"] {
     expect encloses(window, tab.bounding_box(css(part)))
   }

@@ -1,6 +1,7 @@
 import test_tabs { BoundingBox, BrowserTab, css, open_blank_tab, open_tab, wait }
 import ../playing {
-  boxes_of, encloses, play_evening, play_grudge, press_at, sit_down, wait_for_tick, wait_ticks,
+  boxes_of, encloses, play_evening, play_grudge, press_at, save_best, sit_down, wait_for_tick,
+  wait_ticks, window_of,
 }
 
 with test_tabs
@@ -9,10 +10,6 @@ const phones: List<(Int, Int)> = [(568, 320), (640, 360), (667, 375), (844, 390)
 
 // The picture is 1,432 units wide and 550 high. At 844 by 390 it used to be 304 pixels high.
 const least_scale = 304.0 / 550.0
-
-fn window_of(width: Int, height: Int) -> BoundingBox {
-  BoundingBox { x: 0.0, y: 0.0, width: F64(width), height: F64(height) }
-}
 
 // These are 640 units across, and their walls' brackets stick out 26 more on each side.
 fn hall_and_gallery(tab: BrowserTab) -> BoundingBox {
@@ -44,7 +41,7 @@ fn expect_all_in_sight(tab: BrowserTab, window: BoundingBox) {
 test "a sideways phone shows the inn and the buttons together" {
   set_time_limit(120s)
   tab = open_tab("/?evening=3")
-  tab.store(:local, "king-orders-soup", `{"best_score":` + each("0", "1000") + `,"is_muted":true}`)
+  save_best(tab, each(0, 1000))
   for (width, height) in phones {
     tab.resize(width, height)
     expect encloses(window_of(width, height), tab.bounding_box("Ask for a table"))
@@ -88,7 +85,7 @@ fn landscape_shapes() -> List<(Int, Int)> {
 test "any window that's wider than it is tall shows all that the player needs" {
   set_time_limit(480s)
   tab = open_tab("/?evening=3")
-  tab.store(:local, "king-orders-soup", `{"best_score":1000,"is_muted":true}`)
+  save_best(tab, 1000)
   shapes = landscape_shapes()
   for (width, height) in shapes {
     tab.resize(width, height)
@@ -132,7 +129,7 @@ test "a phone shows every bubble either way up, when the King and all seven spea
   tab.add_touch_screen()
   tab.resize(568, 320)
   tab.visit("/?evening=77")
-  tab.store(:local, "king-orders-soup", `{"best_score":1000,"is_muted":true}`)
+  save_best(tab, 1000)
   tab.click("Ask for a table")
   press_at(tab, [(355, "3"), (396, "1"), (408, "p")])
   wait(1s)
@@ -184,7 +181,7 @@ test "an evening begins with everything in sight, though the page was scrolled" 
 test "any window that's wider than it is tall also shows the longest demand, and the seal at stake" {
   set_time_limit(480s)
   tab = open_tab("/?grudge=1")
-  tab.store(:local, "king-orders-soup", `{"best_score":1000,"is_muted":true}`)
+  save_best(tab, 1000)
   for (width, height) in landscape_shapes() {
     tab.resize(width, height)
     for part in [css(".terms"), "Ask for a table"] {
@@ -218,7 +215,7 @@ fn phone_at(address: Str) -> BrowserTab {
   tab = open_blank_tab()
   tab.add_touch_screen()
   tab.visit(address)
-  tab.store(:local, "king-orders-soup", `{"best_score":1000,"is_muted":true}`)
+  save_best(tab, 1000)
   tab.click("Ask for a table")
   press_at(tab, [(200, "p")])
   tab

@@ -1,7 +1,7 @@
 // During an evening, the four buttons keep their places and sizes.
 import random
 import test_tabs { BoundingBox, BrowserTab, css, open_blank_tab, wait }
-import ../playing { encloses, middle_of, sit_down, tap_at, wait_for_tick, wait_ticks }
+import ../playing { encloses, middle_of, save_best, sit_down, tap_at, wait_for_tick, wait_ticks }
 
 with test_tabs
 
@@ -64,9 +64,7 @@ test "in any window, the buttons stay where they began, whatever happens at the 
   for key in ["1", "p", "p", "2", "", "3", ""] {
     wait_ticks(dice.between(60, 160))
     if not key.is_empty() { tab.press(key) }
-    if key == "2" {
-      tab.store(:local, "king-orders-soup", `{"best_score":1000,"is_muted":true}`)
-    }
+    if key == "2" { save_best(tab, 1000) }
 
     wait_ticks(dice.between(0, 30))
     for i, window in windows { expect buttons_in(tab, window) == first[i] }

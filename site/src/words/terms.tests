@@ -2,7 +2,7 @@ import ../rules/clues { Clue }
 import ../rules/helpers { played }
 
 fn complaints(grudge: Grudge, ploys: [(Clue, Int)], ends_at: Int) -> List<Text> {
-  evening = played(grudge, ploys, ends_at)
+  evening = played(:grudge(grudge), ploys, ends_at)
   seals.shortfalls(grudge, evening).map(shortfall => complaint(shortfall, evening))
 }
 

@@ -1,11 +1,9 @@
-import ../rules/helpers { run_to }
+import ../rules/helpers { played }
 
 expect epithet(149) == "the Faintly Peeved" and epithet(600) == "the Magnificently Petty"
 
 test "a reveal to an empty hall is an anticlimax" {
-  var evening = Evening(8)
-  run_to(edit evening, 10)
-  evening.throw_off_cloak()
+  evening = played(:ordinary(8), [], 10)
   expect headline(evening) == "Osric the Anticlimactic"
   expect summary(evening)
     == "At 7:02 the cloak came off, and not one of the staff was there to see it."
