@@ -2,6 +2,8 @@
 // there are ten to a second. Seconds are for what takes real time, such as a guard or an animation,
 // and for waits whose exact length doesn't matter.
 import test_tabs { BoundingBox, BrowserTab, css, open_tab, wait }
+import ./rules/clues { Clue }
+import ./rules/evening { EveningNumber }
 
 // The sound is turned off because it needs Chromium, where a long evening is slow to play.
 pub fn sit_down(number: Int) -> BrowserTab { sit_down_at("/?evening={number}") }
@@ -45,6 +47,23 @@ pub fn play_evening(number: Int, keys: [(Int, Str)]) -> BrowserTab {
 pub fn play_grudge(number: Int, keys: [(Int, Str)]) -> BrowserTab {
   tab = sit_down_at("/?grudge={number}")
   press_at(tab, keys)
+  tab
+}
+
+// The ploys' keys are written out apart from ui/controls.stet, so that they check it.
+pub table Move | clue: Clue | key: Str {
+  soup         | :soup      | "1"
+  anthem       | :anthem    | "2"
+  coin         | :coin      | "3"
+}
+
+// An ordinary evening, with each ploy at its tick.
+pub data Play { number: EveningNumber, ploys: List<(Int, Move)> = [], ends_at: Int }
+
+// This stops at the last tick with the cloak still on.
+pub fn Play.on_page(self) -> BrowserTab {
+  tab = play_evening(@number, @ploys.map(((at, move)) => (at, move.key)))
+  wait_ticks(@ends_at - (@ploys.last()?.0 else 0))
   tab
 }
 

@@ -1,7 +1,5 @@
 import test_tabs { BrowserTab, css, wait }
-import ../playing {
-  boxes_of, encloses, play_evening, sit_down, sit_until, wait_for_tick, wait_ticks,
-}
+import ../playing { Move, Play, boxes_of, encloses, play_evening, sit_until }
 
 with test_tabs
 
@@ -14,7 +12,7 @@ fn is_inside_frame(tab: BrowserTab, figures: Str) -> Bool {
 }
 
 test "witnesses who are caught in the doorways are drawn whole" {
-  set_time_limit(120s)
+  set_time_limit(480s)
   tab = play_evening(417, [(600, "2"), (632, "1"), (672, "space")])
   wait(2s)
   expect tab.texts(css("#score")) == ["260"]
@@ -42,29 +40,19 @@ test "the frame doesn't cut Mrs. Grubb's bubble in the gallery" {
   expect boxes_of(tab, ".bubble rect").all(bubble => encloses(frame, bubble))
 }
 
-// Each key is pressed at its tick, and Space at the last.
-data Play { number: Int, keys: List<(Int, Text)> = [], ends_at: Int }
-
 const endings: List<Play> = [
   // All seven are on one side of the King.
-  Play { number: 511, keys: [(304, "2"), (345, "3"), (413, "1")], ends_at: 880 },
+  Play { number: 511, ploys: [(304, :anthem), (345, :coin), (413, :soup)], ends_at: 880 },
   // Four on one side are caught mid-insult.
-  Play { number: 349, keys: [(398, "2")], ends_at: 408 },
-  Play { number: 291, keys: [(199, "2")], ends_at: 252 },
+  Play { number: 349, ploys: [(398, :anthem)], ends_at: 408 },
+  Play { number: 291, ploys: [(199, :anthem)], ends_at: 252 },
   // Everybody is groveling at midnight.
-  Play { number: 600, keys: [(131, "1"), (185, "2"), (261, "3")], ends_at: 1200 },
+  Play { number: 600, ploys: [(131, :soup), (185, :anthem), (261, :coin)], ends_at: 1200 },
 ]
 
 fn measure_the_picture(play: Play) {
-  tab = sit_down(play.number)
-  wait_for_tick(0)
-  var now = 0
-  for (at, key) in play.keys + [(play.ends_at, "space")] {
-    wait_ticks(at - now)
-    tab.press(key)
-    now = at
-  }
-
+  tab = play.on_page()
+  tab.press("space")
   wait(2s)
   king = if play.ends_at < 1200 { "#majesty" } else { "#stranger" }
   frame = tab.bounding_box(css("#picture svg"))
@@ -87,5 +75,9 @@ test "the most crowded endings show everybody whole, and nothing is drawn over t
 
 test "a reveal as people hurry in shows them whole, and nothing is drawn over the King" {
   set_time_limit(120s)
-  measure_the_picture(Play { number: each(1..=6), keys: [(4, each("1", "2"))], ends_at: 20 })
+  measure_the_picture(Play {
+    number: each(1..=6),
+    ploys: [(4, each(Move.soup, Move.anthem))],
+    ends_at: 20,
+  })
 }

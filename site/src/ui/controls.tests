@@ -1,10 +1,52 @@
 import test_tabs { BrowserTab, css, wait }
-import ../playing { play_grudge, sit_down, sit_until, wait_ticks }
+import ../playing { Move, play_grudge, sit_down, sit_until, wait_ticks }
+import ../rules/helpers { run_to }
+import ../rules/onlooker
 
 with test_tabs
 
 fn forecast_on(tab: BrowserTab, ploy: Ploy) -> Text {
   tab.texts(css("#forecast-{ploy.name}")).join("")
+}
+
+// A button's forecast should be what pressing it then does.
+fn true_forecast(evening: Evening, move: Move) -> Text {
+  if evening.slips.any(slip => slip.clue == move.clue) { return "Used" }
+  if evening.slips.any(slip => slip.clue.is_ploy and evening.now < slip.at + 30) {
+    return "In a moment"
+  }
+
+  reach = match move {
+    :soup => "kitchen"
+    :anthem => "upstairs"
+    :coin => "parlor"
+  }
+
+  (hearers, guessers) = onlooker.effect_of(move.clue, evening)
+  warning = if guessers.is_empty() { "" } else { " {guessers.size} would guess!" }
+  "{hearers.size} would hear, in hall and {reach}{warning}"
+}
+
+// read_back.tests asks this too, of each evening that it plays.
+pub fn expect_true_forecasts(tab: BrowserTab, evening: Evening) {
+  expect tab.texts(css(".ploy small")) == Move.all.map(move => true_forecast(evening, move))
+}
+
+test "every forecast is what its ploy would do, until the last moment" {
+  set_time_limit(120s)
+  (number, used) = each((1, Move.anthem), (5, Move.coin))
+  tab = sit_until(number, 0)
+  var evening = Evening(number)
+  while evening.now < 1199 {
+    wait_ticks(11)
+    run_to(edit evening, evening.now + 11)
+    if evening.now == 880 {
+      tab.press(used.key)
+      evening.try_ploy(used.clue)
+    }
+
+    expect_true_forecasts(tab, evening)
+  }
 }
 
 test "a forecast counts those who would walk in on the ploy" {

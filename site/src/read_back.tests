@@ -1,23 +1,18 @@
 // Plays whole evenings on the page, and compares all that it then says with an onlooker's notes.
 import test_tabs { BrowserTab, css, wait }
-import ../playing { sit_down, wait_for_tick, wait_ticks }
-import ../rules/cast { Who }
-import ../rules/clues { Clue }
-import ../rules/evening { Evening, EveningNumber }
-import ../rules/helpers { run_to }
-import ../rules/hindsight
-import ../rules/onlooker { Onlooker, is_caught, is_in_view }
-import ../rules/servant { Servant }
-import ../rules/slights { Slight }
-
-table Move | clue: Clue | key: Str {
-  soup     | :soup      | "1"
-  anthem   | :anthem    | "2"
-  coin     | :coin      | "3"
-}
-
-// Each ploy is tried at its tick, and Space is pressed at the last.
-data Play { number: EveningNumber, ploys: List<(Int, Move)> = [], ends_at: Int }
+import ./playing { Move, Play }
+import ./rules/cast { Who }
+import ./rules/clock { time_of_day }
+import ./rules/clues { Clue }
+import ./rules/conscience { Misdeed }
+import ./rules/evening { Evening, EveningNumber }
+import ./rules/hindsight
+import ./rules/onlooker { Onlooker, is_caught, is_in_view }
+import ./rules/servant { Servant }
+import ./rules/slights { Slight }
+import ./ui/controls
+import ./words/misdeeds
+import ./words/news
 
 const plays: List<Play> = [
   Play { number: 1, ploys: [(4, :soup)], ends_at: 4 },
@@ -44,16 +39,7 @@ fn watched(play: Play) -> (Evening, Onlooker) {
 }
 
 fn play_and_read_back(play: Play) {
-  tab = sit_down(play.number)
-  wait_for_tick(0)
-  var now = 0
-  for (at, move) in play.ploys {
-    wait_ticks(at - now)
-    tab.press(move.key)
-    now = at
-  }
-
-  wait_ticks(play.ends_at - now)
+  tab = play.on_page()
   (evening, notes) = watched(play)
   is_in_time = play.ends_at < 1200
   witnesses = evening.staff.filter(servant => is_in_time and is_in_view(servant))
@@ -62,9 +48,7 @@ fn play_and_read_back(play: Play) {
     expect tab.texts(css("#stakes")) == ["{total}"]
     expect tab.texts(css(".ledger .worth"))
       == evening.staff.map(servant => "{notes.worth_of(servant)}")
-    for move in Move.all {
-      expect tab.texts(css("#forecast-{move.name}")) == [forecast(evening, move)]
-    }
+    controls.expect_true_forecasts(tab, evening)
   }
 
   tab.press("space")
@@ -164,42 +148,6 @@ fn summary(witnesses: [Servant], times: Times) -> Text {
 
   came = if times.now == times.ended_at { "came" } else { "would have come" }
   "At {time_of_day(times.now)} the cloak {came} off{ending}."
-}
-
-// A button's forecast should be what pressing it then does.
-fn forecast(evening: Evening, move: Move) -> Text {
-  if evening.slips.any(slip => slip.clue == move.clue) { return "Used" }
-  if evening.slips.any(slip => slip.clue.is_ploy and evening.now < slip.at + 30) {
-    return "In a moment"
-  }
-
-  reach = match move {
-    :soup => "kitchen"
-    :anthem => "upstairs"
-    :coin => "parlor"
-  }
-
-  (hearers, guessers) = onlooker.effect_of(move.clue, evening)
-  warning = if guessers.is_empty() { "" } else { " {guessers.size} would guess!" }
-  "{hearers.size} would hear, in hall and {reach}{warning}"
-}
-
-test "every forecast is what its ploy would do, until the last moment" with test_tabs {
-  set_time_limit(120s)
-  (number, used) = each((1, Move.anthem), (5, Move.coin))
-  tab = sit_down(number)
-  var evening = Evening(number)
-  wait_for_tick(0)
-  while evening.now < 1199 {
-    wait_ticks(11)
-    run_to(edit evening, evening.now + 11)
-    if evening.now == 880 {
-      tab.press(used.key)
-      evening.try_ploy(used.clue)
-    }
-
-    expect tab.texts(css(".ploy small")) == Move.all.map(move => forecast(evening, move))
-  }
 }
 
 test "the page tells the truth about each of the chosen evenings" with test_tabs {
