@@ -1,4 +1,4 @@
-import test_tabs { css }
+import test_tabs { css, wait }
 import ../playing { gather_a_crowd, play_evening, play_grudge, show_me, wait_ticks }
 import ../rules/helpers { played }
 
@@ -104,4 +104,24 @@ test "a ploy in the very tick of the reveal scores nothing, but is part of the l
     == ["Had you waited until 10:04, you'd have scored {chance} points."]
   show_me(tab)
   expect tab.texts(css("#score")) == ["{chance}"]
+}
+
+test "a chance that was still to come is shown too" {
+  tab = play_evening(3, [(640, "2"), (738, "space")])
+  show_me(tab)
+  expect tab.texts(css("figcaption"))
+    == ["Had you waited a moment longer, you'd have scored 520 points."]
+  expect tab.texts(css(".total")) == ["520 points"]
+}
+
+test "there's nothing to show if no moment was better, or none would have earned a seal" {
+  set_time_limit(120s)
+  (tab, words) = match each(1, 2, 3) {
+    1 => (play_evening(3, [(739, "space")]), "No moment of this evening")
+    2 => (play_grudge(7, [(790, "3"), (830, "space")]), "No moment that earns a seal")
+    else => (play_grudge(3, [(1000, "space")]), "no moment would have earned a seal")
+  }
+
+  wait(1s)
+  expect tab.has_text(css("figcaption"), words) and tab.count(css("figure button")) == 0
 }

@@ -1,8 +1,45 @@
-// Reads a missed chance's words, to see that only what happened is told as fact.
 import test_tabs { BrowserTab, css, wait }
-import ../playing { play_evening, play_grudge, show_me }
+import ../playing { gather_a_crowd, play_evening, play_grudge, show_me }
 
 with test_tabs
+
+test "the tableau captions each person, and only witnesses score" {
+  tab = gather_a_crowd()
+  tab.click("Throw off the cloak")
+  expect tab.texts(css("#score")) == ["485"]
+  expect tab.is_visible("Osric the Terrible")
+  expect tab.texts(css("#summary"))
+    == ["At 10:00 the cloak came off before 6 of the 7 staff, 3 of them mid-insult."]
+  expect tab.texts(css(".witness h3"))
+    == ["Mrs. Grubb", "Mr. Grubb", "Orlando", "Dot", "Nell", "Wat"]
+  expect tab.texts(css(".witness .points")) == ["70", "70", "85", "75", "115", "70"]
+  expect tab.texts(css("#caption-minstrel li")) == [
+    "7:23 Did an impression of the King 20",
+    "8:12 Sang that the King is a pudding in a hat 30",
+    "9:58 Charged the King to stop playing 10",
+    "Caught mid-insult! 25",
+  ]
+
+  expect tab.texts(css(".absent small")) == ["the cook, safe in the kitchen"]
+  expect tab.texts(css(".absent .points")) == ["0"]
+  expect tab.count(css(".absent li")) == 5 and tab.count(css(".absent b")) == 0
+  expect tab.count(css("#majesty")) == 1 and tab.count(css("#stranger")) == 0
+  expect tab.count(css(".frame .recoiling")) == 6 and tab.count(css(".plate")) == 6
+}
+
+test "amends are struck out and score nothing, and a guess shows its evidence" {
+  tab = play_evening(3, [(640, "2"), (680, "1"), (750, "space")])
+  expect tab.texts(css("#caption-barmaid li")) == [
+    "7:09 Declared the King not her table 10",
+    "8:07 Served the King a thumb in his soup 20",
+    "8:41 Poured soup into the royal lap made amends at 10:07",
+    "9:27 Filled the King's mug with dregs 20",
+  ]
+
+  expect tab.texts(css("#caption-barmaid .points")) == ["50"]
+  expect tab.texts(css("#caption-barmaid .guess"))
+    == ["Guessed at 9:50, from the portrait, the gold in the hood, the royal “we”, the wave."]
+}
 
 // Each slight on the cards, with its time, and without its amends or its points.
 fn slights_on_cards(tab: BrowserTab) -> List<Text> {
