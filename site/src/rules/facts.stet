@@ -1,5 +1,6 @@
-// Which parts of a caption really happened. A missed chance is captioned from a replay, so each
-// part is looked up in the evening as it was played.
+// Which parts of an ending really happened, and so may be told as fact. A missed chance is
+// captioned from a replay, so each part is looked up in the evening as it was played.
+// words/account.stet has the words for either answer.
 import ./conscience { Misdeed }
 import ./evening { Evening }
 import ./tableau { Caption }
@@ -44,6 +45,10 @@ pub fn has_real_guess(caption: Caption, played: Evening) -> Bool {
   servant.has_guessed() and servant.suspicion.leads[..caption.who.wits] == caption.guessed_from
 }
 
+// Up to the very tick at which the evening ended, people really were in the rooms that a replay has
+// them in.
+pub fn is_real_refuge(shown: Evening, played: Evening) -> Bool { shown.now <= played.now }
+
 // Nobody was caught at a reveal that the player didn't make, even at a slight that they did commit.
 pub fn is_real_reveal(shown: Evening, played: Evening) -> Bool {
   played.is_revealed and shown.now == played.now
@@ -53,6 +58,7 @@ pub fn is_real_reveal(shown: Evening, played: Evening) -> Bool {
 claim every played: Evening {
   every caption in tableau.captions(played) {
     (caption.guessed_from.is_empty() or has_real_guess(caption, played))
+      and is_real_refuge(played, played)
       and (caption.caught_at is none or is_real_reveal(played, played))
       and (every misdeed in caption.misdeeds {
         is_real_slight(misdeed, played) and (misdeed.stands() or has_real_amends(misdeed, played))

@@ -47,7 +47,12 @@ pub view Ending(played: Evening) {
   <div class="ending" class.revealed={@shown.is_revealed} class.stamping={@stamps_seal}>
     <div class="middle">
       <Picture key={@picture_number} shown={@shown}/>
-      <Plaque shown={@shown} is_chance={@chance is not none} on.back={switch_to(none)}/>
+      <Plaque
+        shown={@shown}
+        played={played}
+        is_chance={@chance is not none}
+        on.back={switch_to(none)}
+      />
       if played.grudge is some(grudge) { <Outcome grudge={grudge} played={played}/> }
       <Again occasion={played.occasion()}/>
       <Hindsight played={played} on.show={switch_to(value)}/>

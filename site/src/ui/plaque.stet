@@ -6,16 +6,13 @@ import ../rules/seals
 import ../rules/tableau
 import ../words/verdict
 
-pub view Plaque(shown: Evening, is_chance: Bool, on.back) {
+pub view Plaque(shown: Evening, played: Evening, is_chance: Bool, on.back) {
   <div id="plaque" class="plaque" tabindex="-1" autofocus on.keydown.space.prevent={}>
     <div>
-      if is_chance {
-        <h2>"Your best chance"</h2>
-        <p id="summary">{verdict.summary_of_chance(shown)}</p>
-      } else {
-        <h2>{verdict.headline(shown)}</h2>
-        <p id="summary">{verdict.summary(shown)}</p>
-      }
+      <h2>
+        if is_chance { "Your best chance" } else { {verdict.headline(shown)} }
+      </h2>
+      <p id="summary">{verdict.summary(shown, played)}</p>
     </div>
     if not is_chance and seals.seal_of(shown) is some(seal) { <Stamp seal={seal}/> }
     <p class="total">
