@@ -1,8 +1,6 @@
 // A game in which a disguised king endures an inn's service, and picks his moment to be recognized.
-import page
 import widgets/dialog
 import widgets/shortcuts { Command }
-import ./art/scene { Scene }
 import ./game
 import ./rules/collection { Collection }
 import ./rules/memory { Saved }
@@ -16,6 +14,7 @@ import ./ui/ending { Ending }
 import ./ui/grudge_list
 import ./ui/ledger { Ledger, Ticker }
 import ./ui/screen
+import ./ui/stage { Stage }
 import ./ui/top_bar { TopBar }
 import ./ui/welcome { HowToPlay, Welcome }
 
@@ -108,61 +107,6 @@ view Inn() {
       <Welcome/>
     }
   </div>
-}
-
-view Stage() {
-  // On a phone the inn is wider than its stage, so this scrolls to the King whenever the phone is
-  // turned. The stage is a tab stop so that the arrow keys can scroll it too.
-  task center_on_king {
-    restart on screen.is_sideways
-
-    var centered_for: Int? = none
-    loop {
-      await next_draw()
-      overhang = overhang_of_inn()
-      if overhang != centered_for {
-        Window.scroll("stage", overhang / 2, 0)
-        Window.scroll("html", 0, 0)
-        centered_for = overhang
-      }
-
-      await Window.wait_for(["resize"])
-    }
-  }
-
-  <div class="theater">
-    <div id="stage" role="group" aria-label="The inn" tabindex="0" autofocus={game.has_begun}>
-      <svg
-        viewBox="-16 0 1432 550"
-        preserveAspectRatio="xMidYMax"
-        role="img"
-        aria-label="The inn, cut away to show its six rooms"
-      >
-        <Scene evening={game.evening} is_close_up={screen.is_close_up}/>
-      </svg>
-    </div>
-    if game.is_paused {
-      <button
-        class="paused"
-        on.keydown.space={event.stop_propagation()}
-        on.mousedown.prevent={controls.focus_the_inn()}
-        on.click={game.toggle_pause()}
-      >
-        "Paused. Carry on"
-      </button>
-    }
-  </div>
-}
-
-// How much wider the inn is than its stage, where it scrolls. On an upright phone it's two windows
-// wide. That isn't measured, since measuring would send every page test to Chromium.
-fn overhang_of_inn() -> Int {
-  if screen.is_sideways { width_of("#stage > svg") - width_of("#stage") } else { Window.size().0 }
-}
-
-fn width_of(selector: Str) -> Int {
-  box = page.rect(selector) else panic("the stage is drawn")
-  box.width.to_int() else panic("a width is finite")
 }
 
 view Help(on.close) {

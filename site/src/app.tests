@@ -189,18 +189,6 @@ test "no key makes a move, or starts the clock, while the rules are open" {
   expect not tab.is_disabled("Order soup")
 }
 
-test "in a narrow window, the keyboard can go back to the inn and look into the parlor" {
-  set_time_limit(120s)
-  tab = sit_down(3)
-  tab.resize(600, 700)
-  wait(1s)
-  tab.press_in("Pause", "space")
-  king = tab.bounding_box(css("#stranger"))
-  expect can_tab_to(tab, css("#stage"))
-  tab.press("right")
-  expect becomes_true(2s, () => tab.bounding_box(css("#stranger")).x < king.x)
-}
-
 type Screen = welcome | under_way | paused | ending
 
 test "on every screen, Tab reaches all that a mouse can press or scroll" {

@@ -1,5 +1,4 @@
 // The King's three ploys, and the button that ends it all.
-import browser
 import icons { Icon }
 import widgets/shortcuts { KeyCaps }
 import ../game
@@ -8,18 +7,12 @@ import ../rules/evening { Evening }
 import ../rules/forecast { Forecast, forecast_of }
 import ../rules/seals
 import ../rules/tableau
+import ./stage { focus_the_inn }
 
 pub table Ploy | clue: Clue | label: Str       | reach: Str | keys: shortcuts.Keys {
   soup         | :soup      | "Order soup"     | "kitchen"  | "1"
   anthem       | :anthem    | "Hum the anthem" | "upstairs" | "2"
   coin         | :coin      | "Drop a coin"    | "parlor"   | "3"
-}
-
-// Space presses whichever button has the focus, so the mouse mustn't leave it on one. This doesn't
-// scroll, since that would move the button from under the pointer.
-pub fn focus_the_inn() {
-  stage = document.get_element_by_id("stage") else panic("the stage is drawn")
-  stage.focus(prevent_scroll: true)
 }
 
 pub view Controls() {

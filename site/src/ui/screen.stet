@@ -12,7 +12,7 @@ const cramped_shapes = [
   "(orientation: landscape) and (height <= 483px)",
 ].join(", ")
 
-// In these, style.css makes the inn two windows wide.
+// In these, stage.css makes the inn two windows wide.
 const narrow_shapes = "(width <= 640px)"
 
 pub var is_sideways = Window.matches_media(cramped_shapes)
