@@ -1,6 +1,6 @@
 // A game in which a disguised king endures an inn's service, and picks his moment to be recognized.
 import widgets/dialog
-import widgets/shortcuts { Command }
+import widgets/shortcuts
 import ./game
 import ./rules/collection { Collection }
 import ./rules/memory { Saved }
@@ -8,10 +8,11 @@ import ./rules/sitting { Sitting }
 import ./saved
 import ./sound { Accompaniment }
 import ./ui/again
-import ./ui/controls { Controls, Ploy }
+import ./ui/controls { Controls }
 import ./ui/copying { BrowserCopier, Copier }
 import ./ui/ending { Ending }
 import ./ui/grudge_list
+import ./ui/keys { Shortcut }
 import ./ui/ledger { Ledger, Ticker }
 import ./ui/screen
 import ./ui/stage { Stage }
@@ -51,14 +52,6 @@ claim before saved.record_seal(played) {
   any Sitting.throw_off_cloak(sitting) returned _ { identical(played, sitting.evening) }
 }
 
-type Shortcut = unmask | ploy(Ploy) | pause
-
-fn commands() -> List<Command<Shortcut>> {
-  [Command { id: Shortcut.unmask, label: "Throw off the cloak", keys: "space" }]
-    + Ploy.all.map(ploy => Command { id: Shortcut.ploy(ploy), label: ploy.label, keys: ploy.keys })
-    + [Command { id: Shortcut.pause, label: "Pause or resume", keys: "p" }]
-}
-
 fn obey(shortcut: Shortcut) {
   match shortcut {
     :unmask => game.throw_off_cloak()
@@ -68,21 +61,14 @@ fn obey(shortcut: Shortcut) {
 }
 
 view Page() {
-  var keys = shortcuts.Listener()
   var shows_help = false
-
-  fn press(event: KeyEvent) {
-    if not game.is_under_way { return }
-    shortcut = @keys.press(event, commands()) else return
-    if not event.repeat { obey(shortcut) }
-  }
 
   <main
     class="dark"
     class.still={game.is_paused or game.evening.is_over()}
     class.sideways={screen.is_sideways and not game.evening.is_over()}
     class.demanding={game.grudge_under_way is not none}
-    on.keydown={press(event)}
+    on.keydown={if keys.hear(event) is some(shortcut) { obey(shortcut) }}
   >
     <TopBar
       on.help={
@@ -112,7 +98,7 @@ view Inn() {
 view Help(on.close) {
   <dialog.Dialog aria-label="The rules" class="help stack" on.close={on.close()}>
     <HowToPlay/>
-    <shortcuts.Sheet commands={commands()}/>
+    <shortcuts.Sheet commands={keys.commands()}/>
     <button type="button" class="primary" on.click={on.close()}>"Very well"</button>
   </dialog.Dialog>
 }

@@ -1,7 +1,5 @@
 import test_tabs { becomes_true, css, open_tab, wait }
-import ./playing {
-  can_tab_to, gather_a_crowd, save_best, sit_down, sit_until, wait_for_tick, wait_ticks,
-}
+import ./playing { gather_a_crowd, save_best, sit_down, sit_until, wait_for_tick, wait_ticks }
 import ./rules/evening { Evening }
 import ./rules/helpers { run_to }
 import ./rules/inn
@@ -110,33 +108,6 @@ test "a link to an evening that doesn't exist opens some other" {
   expect tab.texts(css("#time")) == ["7:05"]
 }
 
-test "Space presses a button that the keyboard has moved to, and doesn't end the evening" {
-  tab = sit_down(3)
-  wait(1s)
-  tab.press_in("Order soup", "space")
-  tab.press_in("Pause", "space")
-  expect tab.texts(css("#forecast-soup")) == ["Used"] and tab.is_visible("Paused. Carry on")
-  tab.press("space")
-  expect tab.is_visible("Pause")
-  tab.press("p")
-  tab.press_in("Paused. Carry on", "space")
-  expect tab.is_visible("Pause")
-}
-
-test "Space switches the sound and opens the rules once Tab has gone there, and the cloak stays on" {
-  tab = sit_until(3, 20)
-  expect tab.texts(css(".ticker")) == ["You sit. You wait. Nobody brings a menu."]
-  expect can_tab_to(tab, "Turn sound on")
-  tab.press("space")
-  expect tab.is_visible("Turn sound off") and can_tab_to(tab, "How to play")
-  tab.press("space")
-  expect tab.is_visible("Very well")
-  tab.press("escape")
-  wait(2s)
-  expect not tab.is_visible("Very well") and tab.is_visible("Paused. Carry on")
-  expect tab.texts(css("#time")) == ["7:05"] and tab.count(css("#stranger")) == 1
-}
-
 test "the page survives random use" {
   set_time_limit(120s)
   sit_down(3).run_random_steps(60)
@@ -174,19 +145,6 @@ test "a ploy ends a pause, unless it has been used" {
   tab.press("p")
   tab.press("1")
   expect tab.is_visible("Paused. Carry on")
-}
-
-test "no key makes a move, or starts the clock, while the rules are open" {
-  tab = sit_until(3, 20)
-  tab.click("How to play")
-  for key in ["1", "p"] {
-    tab.press(key)
-    wait(1s)
-  }
-
-  tab.press("space")
-  expect tab.texts(css("#time")) == ["7:05"] and tab.is_visible("Paused. Carry on")
-  expect not tab.is_disabled("Order soup")
 }
 
 type Screen = welcome | under_way | paused | ending

@@ -29,7 +29,6 @@ view PloyButton(ploy: Ploy, evening: Evening) {
     aria-label={ploy.label}
     aria-describedby="forecast-{ploy.name}"
     disabled={not game.is_seated or not evening.can_try(ploy.clue)}
-    on.keydown.space={event.stop_propagation()}
     on.click={
       game.try_ploy(ploy.clue)
       focus_the_inn()

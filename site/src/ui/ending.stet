@@ -35,7 +35,7 @@ pub view Ending(played: Evening) {
   }
 
   // The focus goes to the plaque and not to a button, so a second press of Space can't dismiss the
-  // tableau. In a short window, that would scroll the picture away.
+  // tableau. In a short window, moving it there would scroll the picture away.
   task bring_into_sight {
     await next_draw()
     Window.focus("plaque")

@@ -7,7 +7,7 @@ import ../rules/tableau
 import ../words/verdict
 
 pub view Plaque(shown: Evening, played: Evening, is_chance: Bool, on.back) {
-  <div id="plaque" class="plaque" tabindex="-1" autofocus on.keydown.space.prevent={}>
+  <div id="plaque" class="plaque" tabindex="-1" autofocus>
     <div>
       <h2>
         if is_chance { "Your best chance" } else { {verdict.headline(shown)} }
@@ -21,9 +21,7 @@ pub view Plaque(shown: Evening, played: Evening, is_chance: Bool, on.back) {
       </span>
     </p>
     if is_chance {
-      <button on.keydown.space={event.stop_propagation()} on.click={on.back()}>
-        "Back to my moment"
-      </button>
+      <button on.click={on.back()}>"Back to my moment"</button>
     }
   </div>
 }

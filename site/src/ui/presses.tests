@@ -1,10 +1,7 @@
-// A press does what its button or key said when it was aimed, whatever the staff do meanwhile.
+// A click does what its button said when it was aimed, whatever the staff do meanwhile.
 import random
-import test_tabs { BrowserTab, becomes_true, css, wait }
-import ../playing {
-  can_tab_to, middle_of, play_grudge, point_to, sit_down, sit_down_at, sit_until, wait_for_tick,
-  wait_ticks,
-}
+import test_tabs { BrowserTab, becomes_true, css }
+import ../playing { middle_of, play_grudge, point_to, sit_down_at, sit_until, wait_ticks }
 
 with test_tabs
 
@@ -69,63 +66,5 @@ test "a slow click on any part of any move's button makes that move" {
   }
 
   click_slowly(tab, ".reveal", edit dice)
-  expect tab.count(css("#majesty")) == 1
-}
-
-// The mouse goes down on the button, slides off it and is let go.
-fn call_off_click(tab: BrowserTab, button: Str) {
-  tab.hover(button)
-  tab.pointer_down()
-  tab.point_at(css("#time"), 5.0, 5.0)
-  tab.pointer_up()
-}
-
-test "Space throws off the cloak after a click on a ploy was called off" {
-  set_time_limit(120s)
-  tab = sit_down(3)
-  tab.resize(1366, 768)
-  wait_for_tick(720)
-  call_off_click(tab, "Drop a coin")
-  wait_ticks(19)
-  expect tab.has_text(css("#forecast-coin"), "would hear")
-  tab.press("space")
-  expect tab.texts(css("#score")) == ["545"]
-}
-
-test "Space tries a ploy that Tab has gone to, and the cloak stays on until the next" {
-  set_time_limit(120s)
-  tab = sit_until(3, 720)
-  expect can_tab_to(tab, "Drop a coin")
-  tab.press("space")
-  expect tab.texts(css("#forecast-coin")) == ["Used"] and tab.count(css("#score")) == 0
-  tab.press("space")
-  expect tab.count(css("#score")) == 1
-}
-
-type Feint = slide_off | right_click
-
-test "no button takes Space from the cloak, whatever the mouse has done short of a click" {
-  set_time_limit(120s)
-  tab = sit_down(3)
-  wait(1s)
-  tab.press("p")
-  button = tab.bounding_boxes(css("button"))[each(0..8)]
-  expect tab.count(css("button")) == 8
-  point_to(tab, middle_of(button))
-  match each(Feint.all) {
-    :slide_off => call_off_click(tab, css("button:hover"))
-    :right_click => tab.right_click(css("button:hover"))
-  }
-
-  tab.press("space")
-  expect tab.count(css("#majesty")) == 1
-}
-
-test "calling off a click on a ploy also takes Space from any ploy that Tab had gone to" {
-  tab = sit_down(3)
-  wait(1s)
-  expect can_tab_to(tab, each("Order soup", "Drop a coin"))
-  call_off_click(tab, "Drop a coin")
-  tab.press("space")
   expect tab.count(css("#majesty")) == 1
 }

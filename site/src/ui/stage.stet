@@ -38,21 +38,15 @@ pub view Stage() {
       </svg>
     </div>
     if game.is_paused {
-      <button
-        class="paused"
-        on.keydown.space={event.stop_propagation()}
-        on.mousedown.prevent={focus_the_inn()}
-        on.click={game.toggle_pause()}
-      >
+      <button class="paused" on.mousedown.prevent={focus_the_inn()} on.click={game.toggle_pause()}>
         "Paused. Carry on"
       </button>
     }
   </div>
 }
 
-// Space goes to whichever button has the focus, so the buttons of an evening call this when the
-// mouse goes down on them, and a ploy when it's tried. It doesn't scroll, since that would move the
-// button from under the pointer.
+// This gives Space back to the cloak, as keys.stet explains. It doesn't scroll, since that would
+// move a button from under the pointer.
 pub fn focus_the_inn() {
   stage = document.get_element_by_id("stage") else panic("the stage is drawn")
   stage.focus(prevent_scroll: true)

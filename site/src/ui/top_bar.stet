@@ -18,12 +18,8 @@ pub view TopBar(on.help) {
       <small id="closing">{clock.name_of_hour(game.evening.closes_at())}</small>
     </div>
 
-    // Space presses one of these while it has the focus. A click leaves the focus with the game.
-    <div
-      class="tools"
-      on.keydown={if event.key == " " { event.stop_propagation() }}
-      on.mousedown.prevent={}
-    >
+    // The mouse leaves the focus where it was, so that none of these takes Space. See keys.stet.
+    <div class="tools" on.mousedown.prevent={}>
       if saved.best_score > 0 { <small id="best">"Best: {saved.best_score}"</small> }
       if game.is_under_way {
         <button
