@@ -10,7 +10,7 @@ const ermine = "#fdfbf4"
 
 pub view Stranger(evening: Evening) {
   clue = evening.clue_on_show()
-  is_insulted = evening.staff.any(servant => servant.sees_king() and servant.insult() is not none)
+  is_insulted = evening.staff.any(servant => servant.can_be_caught())
 
   <g id="stranger" class="inked" transform="translate({king.x} {king.y})">
     <path

@@ -19,7 +19,7 @@ pub view Plates(evening: Evening) {
   <g>
     for i, servant in evening.staff key servant.who {
       // Once it's over, only a witness is worth anything.
-      if evening.is_over() and not (evening.is_revealed and servant.sees_king()) { continue }
+      if evening.is_over() and not evening.is_witness(servant) { continue }
       <Plate servant={servant} at={Point { x: centers[i], y: marks[i].y + 2 }}/>
     }
   </g>
@@ -33,7 +33,7 @@ view Plate(servant: Servant, at: Point) {
   <g
     class="plate moving"
     class.in-view={servant.sees_king()}
-    class.mid-insult={servant.sees_king() and servant.insult() is not none}
+    class.mid-insult={servant.can_be_caught()}
     style.translate="{at.x}px {at.y}px"
   >
     <rect x={-width / 2} width={width} height="22" rx="11"/>

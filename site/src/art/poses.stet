@@ -12,9 +12,9 @@ pub type Stance = standing | walking | jeering | bowing | peering | kneeling | r
 pub data Pose { stance: Stance, mood: Mood, prop: Prop, faces_left: Bool }
 
 // They're drawn at `mark`, which in the last picture may be across the King from their place.
-pub fn pose_of(servant: Servant, mark: Point, is_revealed: Bool) -> Pose {
+pub fn pose_of(servant: Servant, mark: Point, is_witness: Bool) -> Pose {
   prop = prop_of(servant)
-  if is_revealed and servant.sees_king() {
+  if is_witness {
     return Pose { stance: :recoiling, mood: :aghast, prop, faces_left: mark.x > layout.king.x }
   }
 

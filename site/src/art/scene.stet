@@ -50,7 +50,7 @@ view People(staff: List<Servant>, marks: List<Point>, evening: Evening) {
     at = marks[Int(servant.who)]
 
     <g class="moving servant" id="servant-{servant.who.name}" style.translate="{at.x}px {at.y}px">
-      <Figure who={servant.who} pose={poses.pose_of(servant, at, evening.is_revealed)}/>
+      <Figure who={servant.who} pose={poses.pose_of(servant, at, evening.is_witness(servant))}/>
       if has_just_learned(servant, evening) { <Inkling/> }
     </g>
   }

@@ -171,6 +171,14 @@ pub fn Evening.clue_on_show(self) -> Clue? {
   slip.clue
 }
 
+// A witness is somebody who saw the crown, so there are none while the cloak is on.
+pub fn Evening.is_witness(self, servant: Servant) -> Bool { @is_revealed and servant.sees_king() }
+
+// The slight that the crown caught them in the middle of.
+pub fn Evening.caught_at(self, servant: Servant) -> Slight? {
+  if @is_revealed and servant.can_be_caught() { servant.insult() } else { none }
+}
+
 pub fn Evening.has_happened(self, slight: Slight) -> Bool {
   @staff.any(servant => servant.conscience.has(slight))
 }

@@ -83,12 +83,12 @@ fn all_see(evening: Evening, is_wanted: fn(Who) -> Bool) -> Shortfall? {
   claim (result is none)
     == every servant in evening.staff { not is_wanted(servant.who) or saw_crown(servant, evening) }
 
-  absent = names_of(evening, servant => is_wanted(servant.who) and not is_witness(servant, evening))
+  absent = names_of(evening, servant => is_wanted(servant.who) and not evening.is_witness(servant))
   if absent.is_empty() { none } else { :missed_by(absent) }
 }
 
 fn is_spared(evening: Evening, who: Who) -> Shortfall? {
-  if is_witness(evening.staff[Int(who)], evening) { :seen_by(who) } else { none }
+  if evening.is_witness(evening.staff[Int(who)]) { :seen_by(who) } else { none }
 }
 
 fn horse_stands(evening: Evening) -> Shortfall? {
@@ -102,13 +102,12 @@ fn horse_stands(evening: Evening) -> Shortfall? {
 }
 
 fn enough_see(evening: Evening, needed: Int) -> Shortfall? {
-  count = evening.staff.count(servant => is_witness(servant, evening))
+  count = evening.staff.count(servant => evening.is_witness(servant))
   if count >= needed { none } else { :few_witnesses(count, needed) }
 }
 
 fn enough_are_caught(evening: Evening, needed: Int) -> Shortfall? {
-  count =
-    evening.staff.count(servant => is_witness(servant, evening) and servant.insult() is not none)
+  count = evening.staff.count(servant => evening.caught_at(servant) is not none)
   if count >= needed { none } else { :few_caught(count, needed) }
 }
 
@@ -118,8 +117,8 @@ fn enough_points(evening: Evening, needed: Int) -> Shortfall? {
 }
 
 fn enough_witnesses_guessed(evening: Evening, needed: Int) -> Shortfall? {
-  witnesses = evening.staff.count(servant => is_witness(servant, evening))
-  count = evening.staff.count(servant => is_witness(servant, evening) and servant.has_guessed())
+  witnesses = evening.staff.count(servant => evening.is_witness(servant))
+  count = evening.staff.count(servant => evening.is_witness(servant) and servant.has_guessed())
   if count >= needed { none } else { :few_guessers(count, witnesses, needed) }
 }
 
@@ -137,10 +136,6 @@ fn none_guessed(evening: Evening) -> Shortfall? {
 fn none_amended(evening: Evening) -> Shortfall? {
   sorry = names_of(evening, servant => servant.conscience.misdeeds.any(deed => not deed.stands()))
   if sorry.is_empty() { none } else { :amended(sorry) }
-}
-
-fn is_witness(servant: Servant, evening: Evening) -> Bool {
-  evening.is_revealed and servant.sees_king()
 }
 
 fn slights_standing(servant: Servant) -> Int {

@@ -77,6 +77,9 @@ pub fn Servant.insult(self) -> Slight? {
   if @errand is :slight(slight) and @stage is :at_it(_) { slight } else { none }
 }
 
+// Whether the crown would catch them mid-insult. Nobody is caught behind the King's back.
+pub fn Servant.can_be_caught(self) -> Bool { @sees_king() and @insult() is not none }
+
 // Returns the servant one tick later.
 pub fn Servant.carried_on(self, now: Tick) -> Servant {
   claim result.who == @who and result.suspicion == @suspicion

@@ -21,12 +21,11 @@ pub data Caption {
   guessed_from: List<Lead>,
 }
 
-// What a servant is worth as a witness. Nobody can be caught at an insult behind the King's back.
+// What a servant is worth as a witness.
 pub fn worth_of(servant: Servant) -> Int {
   claim result == worth_as_witness(servant)
 
-  can_be_caught = servant.sees_king() and servant.insult() is not none
-  servant.conscience.guilt() + (if can_be_caught { mid_insult_bonus } else { 0 })
+  servant.conscience.guilt() + (if servant.can_be_caught() { mid_insult_bonus } else { 0 })
 }
 
 // What throwing off the cloak would score now.
@@ -67,16 +66,17 @@ pub fn captions(evening: Evening) -> List<Caption> {
   // Nobody pays for a crown that they didn't see.
   claim every caption in result { caption.saw_crown or caption.points == 0 }
 
-  evening.staff.map(servant => caption_of(servant, evening.is_revealed and servant.sees_king()))
+  evening.staff.map(servant => caption_of(servant, evening))
 }
 
-fn caption_of(servant: Servant, saw_crown: Bool) -> Caption {
+fn caption_of(servant: Servant, evening: Evening) -> Caption {
+  saw_crown = evening.is_witness(servant)
   Caption {
     who: servant.who,
     room: servant.room(),
     saw_crown,
     misdeeds: servant.conscience.misdeeds,
-    caught_at: if saw_crown { servant.insult() } else { none },
+    caught_at: evening.caught_at(servant),
     points: if saw_crown { worth_of(servant) } else { 0 },
     guessed_from: if servant.has_guessed() {
       servant.suspicion.leads[..servant.who.wits]

@@ -59,8 +59,8 @@ view PloyButton(ploy: Ploy, evening: Evening) {
 }
 
 view RevealButton(evening: Evening) {
-  witnesses = evening.staff.filter(servant => servant.sees_king())
-  insulters = witnesses.count(servant => servant.insult() is not none)
+  in_view = evening.staff.count(servant => servant.sees_king())
+  insulters = evening.staff.count(servant => servant.can_be_caught())
 
   <button
     class="reveal plain"
@@ -73,7 +73,7 @@ view RevealButton(evening: Evening) {
     <span>
       <strong>"Throw off the cloak" <KeyCaps keys="space"/></strong>
       <small id="witnesses">
-        "{witnesses.size} of {evening.staff.size} would see"
+        "{in_view} of {evening.staff.size} would see"
         if insulters > 0 { <b>", {insulters} mid-insult!"</b> }
       </small>
     </span>

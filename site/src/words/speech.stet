@@ -13,7 +13,7 @@ pub type Tone = rude | flattering | hushed | contrite
 pub data Speech { tone: Tone, text: Text }
 
 pub fn speech_of(servant: Servant, evening: Evening) -> Speech? {
-  if evening.is_revealed { return last_words(servant) }
+  if evening.is_revealed { return last_words(servant, evening) }
   if servant.stage is :at_it(_) {
     match servant.errand {
       :slight(slight) => return Speech { tone: :rude, text: misdeeds.jeer(slight) }
@@ -31,9 +31,8 @@ pub fn speech_of(servant: Servant, evening: Evening) -> Speech? {
 }
 
 // The crown cuts an insult short.
-fn last_words(servant: Servant) -> Speech? {
-  slight = try servant.insult()
-  if not servant.sees_king() { return none }
+fn last_words(servant: Servant, evening: Evening) -> Speech? {
+  slight = try evening.caught_at(servant)
   Speech { tone: :rude, text: cut_short(misdeeds.jeer(slight)) }
 }
 
