@@ -91,7 +91,7 @@ pub view Frame() {
       <rect x="1382" y={ceiling} width="16" height="436"/>
     </g>
     <rect x="-2000" y={ground} width="5400" height="900" fill="#1c1420"/>
-    <rect x="0" y={ground} width="1400" height="26" fill={timber}/>
+    <rect x="0" y={ground} width={layout.width} height="26" fill={timber}/>
     <Roof/>
   </g>
 }

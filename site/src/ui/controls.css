@@ -1,4 +1,8 @@
-/* The buttons must hold still under a finger, so no word that changes has a say in their sizes. */
+/* The buttons must hold still under a finger, so no word that changes has a say in their sizes.
+   Each of the four parts below overrides those before it. */
+
+/* 1. A wide window, with the four buttons in a row. */
+
 .controls {
   display: grid;
   grid-template-columns: repeat(3, minmax(0, 1fr)) minmax(0, 1.75fr);
@@ -67,35 +71,25 @@ small {
   font-variant-numeric: lining-nums tabular-nums;
 }
 
-/* This is as wide for every seal, so that nothing jumps when it changes. */
-#promise {
-  min-width: 4.8em;
-  border-radius: 1em;
-  font-size: 0.8rem;
-  text-align: center;
-  white-space: nowrap;
-}
-
-#promise.red { background: var(--crimson); color: #fff; font-weight: 700; }
-#promise.gold { background: var(--ink); color: var(--gold); font-weight: 700; }
-:global(.demanding) #prize { justify-items: center; }
-:global(.demanding) #stakes { line-height: 1; }
-
-/* A ploy is at its narrowest here, and a third line of forecast would hang out of it. */
-@media (1000px < width <= 1058px) {
-  .ploy small { font-size: 0.75rem; }
-}
+/* 2. Narrower windows, from the widest down. */
 
 /* Beside three digits, the cloak's name takes two lines. */
 @media (1000px < width <= 1090px) {
   .reveal { min-height: 5.8rem; }
 }
 
+/* A ploy is at its narrowest here, and a third line of forecast would hang out of it. */
+@media (1000px < width <= 1058px) {
+  .ploy small { font-size: 0.75rem; }
+}
+
+/* The cloak's button gets a row to itself, above the ploys. */
 @media (max-width: 1000px) {
   .controls { grid-template-columns: repeat(3, minmax(0, 1fr)); }
   .reveal { grid-column: 1 / -1; order: -1; }
 }
 
+/* A phone has no keys to show, and its forecasts take three lines. */
 @media (max-width: 640px) {
   .ploy { grid-template-rows: auto 3.1rem; padding: 0.4rem 0.5rem; font-size: 0.88rem; }
   .ploy small { font-size: 0.78rem; }
@@ -108,6 +102,8 @@ small {
 @media (width < 22.5em) {
   .reveal > :global(svg) { display: none; }
 }
+
+/* 3. Sideways, where the buttons are in a column beside the inn. */
 
 :global(.sideways) .controls {
   grid-area: 2 / 2;
@@ -133,12 +129,29 @@ small {
 :global(.sideways) .reveal > span:first-of-type { display: contents; }
 :global(.sideways) .reveal strong { grid-column: 1 / -1; font-size: 1rem; }
 :global(.sideways) #stakes { font-size: 1.6rem; line-height: 1; }
-:global(.sideways) #promise { font-size: 0.72rem; }
+
+/* 4. A grudge, which adds the seal at stake, and takes room for its demand from the gaps. */
+
 :global(.demanding) .controls { row-gap: 3px; }
+:global(.demanding) #prize { justify-items: center; }
+:global(.demanding) #stakes { line-height: 1; }
+
+/* This is as wide for every seal, so that nothing jumps when it changes. */
+#promise {
+  min-width: 4.8em;
+  border-radius: 1em;
+  font-size: 0.8rem;
+  text-align: center;
+  white-space: nowrap;
+}
+
+#promise.red { background: var(--crimson); color: #fff; font-weight: 700; }
+#promise.gold { background: var(--ink); color: var(--gold); font-weight: 700; }
+
+:global(.sideways) #promise { font-size: 0.72rem; }
+:global(.sideways.demanding) .reveal { gap: 0 0.1rem; padding-inline: 0.3rem; }
 
 /* The cloak's button has a line more than the ploys. */
 :global(.sideways.demanding) .controls {
   grid-template-rows: repeat(3, minmax(44px, 1fr)) minmax(3.8rem, 1fr);
 }
-
-:global(.sideways.demanding) .reveal { gap: 0 0.1rem; padding-inline: 0.3rem; }

@@ -63,11 +63,9 @@ pub view Ending(played: Evening) {
 }
 
 view Picture(shown: Evening) {
-  top = bubbles.top_of_last_picture(shown)
-
   <div id="picture" class="frame">
     <svg
-      viewBox="{close_up.left} {top} {close_up.right - close_up.left} {550 - top}"
+      viewBox={close_up.view_box(top: bubbles.top_of_last_picture(shown))}
       role="img"
       aria-label="The hall and the gallery, frozen"
     >

@@ -3,7 +3,7 @@
 
 // With the buttons underneath, a narrow window shrinks the bubbles' lettering, and a short one
 // leaves a button or "Ask for a table" below the screen. The narrower it is, the more the words
-// wrap.
+// wrap. The first width is the one in stage.css, and the rest were found by measuring.
 const cramped_shapes = [
   "(orientation: landscape) and (width <= 791px)",
   "(orientation: landscape) and (width <= 1000px) and (height <= 540px)",

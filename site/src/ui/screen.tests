@@ -71,19 +71,33 @@ test "turning the phone loses nothing, and leaves the King and the buttons in si
   expect tab.texts(css("#score")) == ["485"]
 }
 
-// These are on both sides of each width and height at which the layout changes.
-const widths: List<Int> = [
-  568, 640, 641, 760, 791, 792, 1000, 1001, 1013, 1014, 1059, 1064, 1184, 1185, 2000,
+// The layout of a window that's wider than it is tall changes just after each of these.
+const last_widths: List<Int> = [
+  640,   // A phone's styles, in most of the sheets.
+  760,   // top_bar.css
+  768,   // The narrow-only and wide-only of Stet's look.
+  791,   // screen.stet
+  1000,  // screen.stet, controls.css and welcome.css
+  1013,  // screen.stet
+  1058,  // controls.css
+  1063,  // stage.css and welcome.css
+  1090,  // controls.css
+  1184,  // screen.stet
 ]
 
-const heights: List<Int> = [320, 400, 483, 484, 509, 510, 537, 538, 540, 541, 567, 780]
+// These are all screen.stet's.
+const last_heights: List<Int> = [483, 509, 537, 540]
+
+fn on_both_sides(lasts: [Int]) -> List<Int> { lasts + lasts.map(last => last + 1) }
 
 fn landscape_shapes() -> List<(Int, Int)> {
+  widths = ([568, 2000] + on_both_sides(last_widths)).sorted()
+  heights = ([320, 400, 567, 780] + on_both_sides(last_heights)).sorted()
   widths.flat_map(width => heights.filter(height => height < width).map(height => (width, height)))
 }
 
 test "any window that's wider than it is tall shows all that the player needs" {
-  set_time_limit(480s)
+  set_time_limit(1920s)
   tab = open_tab("/?evening=3")
   save_best(tab, 1000)
   shapes = landscape_shapes()
@@ -179,7 +193,7 @@ test "an evening begins with everything in sight, though the page was scrolled" 
 }
 
 test "any window that's wider than it is tall also shows the longest demand, and the seal at stake" {
-  set_time_limit(480s)
+  set_time_limit(1920s)
   tab = open_tab("/?grudge=1")
   save_best(tab, 1000)
   for (width, height) in landscape_shapes() {

@@ -52,14 +52,18 @@
 
 :global(.sideways) #stage { overflow-x: auto; scrollbar-width: none; }
 
-/* The inn is 1432 by 550. It's as large as it can be, with the 688 of its close-up all in sight. */
+/* The inn is as large as it can be, with its close-up all in sight. The sizes are art/layout.stet's. */
 :global(.sideways) #stage > svg {
-  width: min(100cqw * 1432 / 688, 100cqh * 1432 / 550);
+  width: min(
+    100cqw * var(--inn-width) / var(--close-up-width),
+    100cqh * var(--inn-width) / var(--inn-height)
+  );
   min-width: 100%;
   max-width: none;
 }
 
-/* From this width, the whole inn fits with lettering that's large enough. */
+/* From this width, the whole inn fits with lettering that's large enough. screen.stet and
+   welcome.css follow from it. */
 @container (width >= 792px) {
   :global(.sideways) #stage > svg { width: 100%; }
 }

@@ -2,6 +2,7 @@
 // fit.
 import browser
 import page
+import ../art/layout { close_up, whole_inn }
 import ../art/scene { Scene }
 import ../game
 import ./screen
@@ -29,7 +30,10 @@ pub view Stage() {
   <div class="theater">
     <div id="stage" role="group" aria-label="The inn" tabindex="0" autofocus={game.has_begun}>
       <svg
-        viewBox="-16 0 1432 550"
+        viewBox={whole_inn.view_box()}
+        style.--inn-width={whole_inn.width()}
+        style.--inn-height={layout.height}
+        style.--close-up-width={close_up.width()}
         preserveAspectRatio="xMidYMax"
         role="img"
         aria-label="The inn, cut away to show its six rooms"

@@ -79,6 +79,8 @@ h2 {
 :global(.sideways) .with-terms #ask { height: 2.75rem; }
 :global(.sideways) .pitch > small { line-height: 1.15; }
 
+/* Sideways, the inn needs a swipe until its stage is 792 wide, as stage.css has it. With the column
+   beside it, which is 272 wide by then, that takes a window of 1064. */
 @media (width < 1064px) {
   :global(.sideways) .pitch > small { display: block; }
 }
