@@ -1,10 +1,27 @@
 import test_tabs { becomes_true, css, open_tab, wait }
-import ./playing { gather_a_crowd, save_best, sit_down, sit_until, wait_for_tick, wait_ticks }
+import ./playing {
+  gather_a_crowd, play_evening, save_best, show_me, sit_down, sit_until, wait_for_tick, wait_ticks,
+}
 import ./rules/evening { Evening }
 import ./rules/helpers { run_to }
 import ./rules/inn
 
 with test_tabs
+
+test "README.md's first evening comes out as it says" {
+  set_time_limit(120s)
+  (soup_at, ends_at, time) = each((240, 320, "8:20"), (251, 335, "8:23"))
+  tab = play_evening(1, [(soup_at, "1"), (ends_at, "space")])
+  expect tab.texts(css(".plaque :is(h2, p)")) == [
+    "Osric the Not Amused",
+    "At {time} the cloak came off before 6 of the 7 staff, 2 of them mid-insult.",
+    "310 your best yet!",
+  ]
+
+  expect tab.texts(css(".absent small")) == ["the landlady, safe in the bedchamber"]
+  show_me(tab)
+  expect tab.texts(css("#score")) == ["480"]
+}
 
 test "everyone is drawn where the rules have them" {
   set_time_limit(120s)

@@ -79,3 +79,19 @@ test "the best chance is shown just as if the player had taken it, and scores wh
   expect tableau.score(shown) == best.points and seals.seal_of(shown) == best.seal
   expect tableau.captions(shown).sum(caption => caption.points) == best.points
 }
+
+// The soup is ordered from 8:00 to 8:02, and the cloak comes off from 8:20 to 8:23.
+test "README.md's first evening has the same points at every tick that it allows" {
+  soup_at = each(240..252)
+  for ends_at in 320..336 {
+    played = helpers.played(:ordinary(1), [(:soup, soup_at)], ends_at)
+    captions = tableau.captions(played)
+    expect captions.map(caption => caption.points) == [30, 0, 105, 50, 40, 55, 30]
+    expect captions.filter(caption => caption.caught_at is not none).map(caption => caption.who)
+      == [:cook, :minstrel]
+    expect captions[1].room == :bedchamber
+    expect best_of(chances(played), false) is some(best)
+      and best.points == 480
+      and best.at > ends_at
+  }
+}
