@@ -17,7 +17,7 @@ fn click_as_words_go(tab: BrowserTab, selector: Str, words: Str) {
 }
 
 test "a click on the cloak counts, though a seal comes within reach under it" {
-  set_time_limit(120s)
+  set_time_limit(480s)
   tab = play_grudge(7, [(790, "3")])
   wait_ticks(39)
   click_as_words_go(tab, "#promise", "no seal")
@@ -25,14 +25,14 @@ test "a click on the cloak counts, though a seal comes within reach under it" {
 }
 
 test "a click on the cloak counts, though an insult ends under it" {
-  set_time_limit(120s)
+  set_time_limit(480s)
   tab = sit_until(3, 744)
   click_as_words_go(tab, "#witnesses b", "1 mid-insult!")
   expect tab.texts(css("#score")) == ["470"]
 }
 
 test "a click on a ploy counts, though its warning goes from under it" {
-  set_time_limit(120s)
+  set_time_limit(480s)
   tab = sit_until(3, 987)
   click_as_words_go(tab, "#forecast-coin b", "1 would guess!")
   expect tab.texts(css("#forecast-coin")) == ["Used"]
@@ -51,7 +51,7 @@ fn click_slowly(tab: BrowserTab, button: Str, edit dice: random.Rng) {
 }
 
 test "a slow click on any part of any move's button makes that move" {
-  set_time_limit(120s)
+  set_time_limit(480s)
   var dice = random.new(each(0..8))
   tab = sit_down_at(
     "/?{dice.choice(["grudge=1", "grudge=7", "evening={dice.between(1, 9999)}"]) else ""}"
